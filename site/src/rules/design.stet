@@ -1,0 +1,57 @@
+// A design is one picture of twelve pupils, and where to cut it. It may or may not work yet.
+import ./body { Build, Depth, pupil_height }
+import ./cuts { Column, Cuts, column_count }
+import ./look { Look }
+
+pub const pupil_count = 12
+
+// Nobody is printed in this column. The extra pupil appears there.
+pub const empty_column = 6
+
+// These leave room for a hat under the ceiling, and keep everyone's feet above the floor.
+pub const highest_top = 150
+pub const lowest_top = 1650
+
+// Pupils are numbered from left to right, as printed.
+pub type PupilId = Int where 0 <= it < pupil_count
+pub type Top = Int where highest_top <= it <= lowest_top
+
+// `top` is how far the top of the head is below the top of the picture.
+pub data Pupil { name: Text, top: Top, build: Build, look: Look }
+
+pub data Design { title: Text, cuts: Cuts, pupils: [Pupil; 12] }
+
+pub fn column_of(id: PupilId) -> Column {
+  claim pupil_in(result) == id
+
+  if id < empty_column { id } else { id + 1 }
+}
+
+pub fn pupil_in(column: Column) -> PupilId? {
+  if column == empty_column { return none }
+  if column < empty_column { column } else { column - 1 }
+}
+
+// How much of a pupil is above the long cut.
+pub fn Design.depth(self, id: PupilId) -> Depth {
+  (@cuts.level - @pupils[id].top).clamp(0, pupil_height)
+}
+
+// Moves a pupil up or down, as far as the picture has room for.
+pub fn Design.move_pupil(edit self, id: PupilId, top: Int) {
+  @pupils[id].top = top.clamp(highest_top, lowest_top)
+}
+
+// The swap puts the empty top on one pupil, that pupil's top on a second, and so on until the last
+// top lands in the empty column. Thirteen is prime, so this chain takes in the whole class wherever
+// the short cut is.
+pub fn chain(cuts: Cuts) -> List<PupilId> {
+  var ids = List<PupilId>()
+  var column: Column = empty_column
+  for _ in 0..pupil_count {
+    column = cuts.column_under(column, :swapped)
+    ids.push(pupil_in(column) else panic("the number of columns is prime"))
+  }
+
+  ids
+}
