@@ -13,6 +13,8 @@ pub type Column = Int where 0 <= it < column_count
 pub type Level = Int where highest_level <= it <= lowest_level
 pub type Split = Int where 1 <= it < column_count
 
+pub const columns: [Column; 13] = [0, 1, 2, 3, 4, 5, 6, 7, 8, 9, 10, 11, 12]
+
 // The long cut goes right across the picture, `level` below its top. The short cut comes down to
 // meet it, and has `split` columns on its left.
 pub data Cuts { level: Level, split: Split }

@@ -1,0 +1,89 @@
+// A join is what meets at the long cut in one column. This finds what's wrong with one.
+import ./body { Build, Depth, Part, pupil_height }
+import ./cuts { Arrangement, Column, columns }
+import ./design { Design, PupilId, pupil_in }
+
+// Every child has to lend something, and nobody can lose so much that it shows.
+pub const thinnest_sliver = 30
+pub const thickest_sliver = 180
+
+// What one side of the cut has of a pupil.
+pub data Half { id: PupilId, depth: Depth, build: Build }
+
+// A side is none if it comes from the empty column.
+pub data Join { upper: Half?, lower: Half? }
+
+pub type Fault =
+  | repeats(length: Int)
+  | too_thin(sliver: Int)
+  | too_thick(sliver: Int)
+  | nothing_below(Part)
+  | nothing_above(Part)
+  | mismatch(part: Part, upper_width: Int, lower_width: Int)
+
+fn half_in(design: Design, column: Column) -> Half? {
+  id = try pupil_in(column)
+  Half { id, depth: design.depth(id), build: design.pupils[id].build }
+}
+
+pub fn join_at(design: Design, arrangement: Arrangement, column: Column) -> Join {
+  Join {
+    upper: half_in(design, design.cuts.column_over(column, arrangement)),
+    lower: half_in(design, column),
+  }
+}
+
+// The child at a join has everything down to `upper_depth`, and everything from `lower_depth` on.
+pub fn Join.upper_depth(self) -> Depth { @upper?.depth else 0 }
+pub fn Join.lower_depth(self) -> Depth { @lower?.depth else pupil_height }
+
+// How much shorter than a printed pupil this child is.
+pub fn Join.sliver(self) -> Int { @lower_depth() - @upper_depth() }
+
+// How wide a part is at the cut, or none if the cut doesn't go through it.
+pub fn cut_width(side: Half?, part: Part) -> Int? {
+  half = try side
+  if part.is_cut_at(half.depth) { half.build.width_at(part, half.depth) } else { none }
+}
+
+pub fn Join.part_fault(self, part: Part) -> Fault? {
+  match (cut_width(@upper, part), cut_width(@lower, part)) {
+    (some(upper), some(lower)) if upper != lower => :mismatch(part, upper, lower)
+    (some(_), none) if not part.can_end_at(@upper_depth()) => :nothing_below(part)
+    (none, some(_)) if not part.can_start_at(@lower_depth()) => :nothing_above(part)
+    else => none
+  }
+}
+
+fn Join.sliver_fault(self) -> Fault? {
+  sliver = @sliver()
+  if sliver < 0 { return :repeats(-sliver) }
+  if sliver < thinnest_sliver { return :too_thin(sliver) }
+  if sliver > thickest_sliver { return :too_thick(sliver) }
+  none
+}
+
+// The first thing to put right at a join of the swapped picture. Widths come last, since moving a
+// pupil changes them.
+pub fn Join.fault(self) -> Fault? {
+  claim (result is none)
+    == (thinnest_sliver <= @sliver() <= thickest_sliver
+      and every part: Part { @part_fault(part) is none })
+
+  if @sliver_fault() is some(fault) { return fault }
+  faults = Part.all.filter_map(part => @part_fault(part))
+  if faults.first_where(fault => fault is not :mismatch(..)) is some(fault) { return fault }
+  faults.first()
+}
+
+// A head counts when more than half of it is there. A tuft of hair on a pair of legs has none, and
+// one face stacked on another has two.
+pub fn Join.heads(self) -> Int {
+  whole = Part.head.bottom
+  length = min(@upper_depth(), whole) + max(whole - @lower_depth(), 0)
+  if 2 * length > 3 * whole { 2 } else if 2 * length > whole { 1 } else { 0 }
+}
+
+pub fn head_count(design: Design, arrangement: Arrangement) -> Int {
+  columns.sum(column => join_at(design, arrangement, column).heads())
+}
