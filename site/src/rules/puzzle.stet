@@ -1,0 +1,113 @@
+// What it takes for a design to be finished.
+import ./body { Part }
+import ./cuts { Arrangement, Column, column_width, columns }
+import ./design { Design, PupilId, column_of, pupil_in }
+import ./joins { head_count, join_at }
+
+// Only the swapped picture has to be looked at, since the printed one is drawn in one go.
+pub fn is_finished(design: Design) -> Bool {
+  columns.all(column => join_at(design, :swapped, column).fault() is none)
+}
+
+// A finished design. Nothing else is shown as the trick, explained or printed.
+pub type Puzzle { pub readonly design: Design }
+  claim is_finished(@design)
+  claim head_count(@design, :printed) == 12 and head_count(@design, :swapped) == 13
+  claim every arrangement: Arrangement {
+    every id: PupilId {
+      every part: Part { is_neat(@design, arrangement, id, part) }
+    }
+  }
+
+pub fn Puzzle.of(take design: Design) -> Puzzle? {
+  claim (result is not none) == is_finished(design)
+  claim if result is some(puzzle) { puzzle.design == design }
+
+  if not is_finished(design) { return none }
+  prove every arrangement: Arrangement {
+    every id: PupilId {
+      every part: Part { is_neat(design, arrangement, id, part) }
+    }
+  } by {
+    finished_is_neat(design, arrangement, id, part)
+  }
+
+  Puzzle { design }
+}
+
+// The rest is the brief's rule about joins. It's stated by where things lie on the paper, and
+// doesn't use the code that finds faults.
+
+// If the cut goes through this part, each side meets a partner or is within 8 cm of being whole.
+spec fn is_neat(design: Design, arrangement: Arrangement, id: PupilId, part: Part) -> Bool {
+  above = design.cuts.level - (design.pupils[id].top + part.top)
+  below = design.pupils[id].top + part.bottom - design.cuts.level
+  ends_naturally = part != :ears and below <= 80
+  starts_naturally = part != :ears and above <= 80
+  meets_below = any other: PupilId { meet(design, arrangement, part, id, other) }
+  meets_above = any other: PupilId { meet(design, arrangement, part, other, id) }
+
+  not is_cut(design, id, part)
+    or ((meets_below or ends_naturally) and (meets_above or starts_naturally))
+}
+
+spec fn is_cut(design: Design, id: PupilId, part: Part) -> Bool {
+  design.pupils[id].top + part.top < design.cuts.level < design.pupils[id].top + part.bottom
+}
+
+// The top of one pupil has been slid over the other, and both edges of the part line up.
+spec fn meet(
+  design: Design,
+  arrangement: Arrangement,
+  part: Part,
+  upper: PupilId,
+  lower: PupilId,
+) -> Bool {
+  shift = design.cuts.shift(design.cuts.top_piece(column_of(upper)), arrangement)
+
+  column_of(upper) * column_width + shift == column_of(lower) * column_width
+    and is_cut(design, upper, part)
+    and is_cut(design, lower, part)
+    and design.pupils[upper].build.span_at(part, design.depth(upper))
+      == design.pupils[lower].build.span_at(part, design.depth(lower))
+}
+
+proof fn finished_is_neat(design: Design, arrangement: Arrangement, id: PupilId, part: Part) {
+  require is_finished(design)
+  claim is_neat(design, arrangement, id, part)
+
+  if arrangement == :printed {
+    prove if is_cut(design, id, part) { meet(design, arrangement, part, id, id) }
+    return
+  }
+
+  home = column_of(id)
+  landing = design.cuts.column_under(home, :swapped)
+  joins_fit(design, home, part)
+  joins_fit(design, landing, part)
+  if pupil_in(design.cuts.column_over(home, :swapped)) is some(upper) {
+    partners_meet(design, part, upper, id)
+  }
+
+  if pupil_in(landing) is some(lower) { partners_meet(design, part, id, lower) }
+}
+
+proof fn joins_fit(design: Design, column: Column, part: Part) {
+  require is_finished(design)
+  claim join_at(design, :swapped, column).part_fault(part) is none
+
+  prove columns[column] == column
+}
+
+// Equal widths are enough to line up the edges, since ears hang on the head and arms on the body.
+proof fn partners_meet(design: Design, part: Part, upper: PupilId, lower: PupilId) {
+  require is_finished(design)
+  require design.cuts.column_over(column_of(lower), :swapped) == column_of(upper)
+  claim if is_cut(design, upper, part) and is_cut(design, lower, part) {
+    meet(design, :swapped, part, upper, lower)
+  }
+
+  joins_fit(design, column_of(lower), part)
+  joins_fit(design, column_of(lower), :head)
+  joins_fit(design, column_of(lower), :body)
+}
