@@ -1,0 +1,20 @@
+// Finishes a design for a maker who is stuck.
+import ./colors { match_colors }
+import ./design { Design, PupilId, chain, pupil_count }
+import ./widths { match_widths }
+
+// How deep to cut each pupil along the chain. The third cut goes through the eyes and the fourth
+// through the smile, so that all thirteen children get some of each.
+const staircase = [70, 160, 256, 378, 490, 600, 710, 820, 930, 1040, 1140, 1250]
+
+pub fn place_pupil(edit design: Design, id: PupilId) {
+  place = chain(design.cuts).find(id) else panic("the chain has every pupil")
+  design.move_pupil(id, design.cuts.level - staircase[place])
+}
+
+pub fn solved(take design: Design) -> Design {
+  for id in 0..pupil_count { place_pupil(edit design, id) }
+  match_widths(edit design)
+  match_colors(edit design)
+  design
+}
