@@ -5,8 +5,8 @@ import ./look { Surface }
 
 // The depths between which each surface shows.
 pub table Patch | surface: Surface | top: Depth | bottom: Depth {
-  hair          | :hair            | 0          | 250
-  face          | :skin            | 165        | 440
+  hair          | :hair            | 0          | 230
+  face          | :skin            | 145        | 440
   sweater       | :sweater         | 440        | 880
   hands         | :skin            | 770        | 860
   trousers      | :trousers        | 880        | 1200

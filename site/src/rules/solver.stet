@@ -5,7 +5,7 @@ import ./widths { match_widths }
 
 // How deep to cut each pupil along the chain. The third cut goes through the eyes and the fourth
 // through the smile, so that all thirteen children get some of each.
-const staircase = [70, 160, 256, 378, 490, 600, 710, 820, 930, 1040, 1140, 1250]
+const staircase = [50, 140, 260, 380, 480, 600, 720, 840, 940, 1040, 1140, 1240]
 
 pub fn place_pupil(edit design: Design, id: PupilId) {
   place = chain(design.cuts).find(id) else panic("the chain has every pupil")
