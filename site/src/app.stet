@@ -1,19 +1,13 @@
-import ./art/picture { Pieces }
-import ./rules/cuts { Arrangement, picture_height, picture_width }
+import ./rules/puzzle { Puzzle }
 import ./rules/sample { class_in_a_row }
 import ./rules/solver { solved }
+import ./trick { Trick }
+
+const sample_puzzle = Puzzle.of(solved(class_in_a_row)) else panic("the solver finishes any design")
 
 view Page() {
-  <main>
-    for arrangement in Arrangement.all {
-      <svg
-        class="picture-{arrangement.name}"
-        viewBox="0 0 {picture_width} {picture_height}"
-        role="img"
-        aria-label="The class"
-      >
-        <Pieces design={solved(class_in_a_row)} arrangement={arrangement}/>
-      </svg>
-    }
-  </main>
+  <div class="page">
+    <header class="masthead"><h1>"The " <em>"Extra"</em> " Pupil"</h1></header>
+    <main><Trick puzzle={sample_puzzle}/></main>
+  </div>
 }

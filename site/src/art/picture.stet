@@ -3,6 +3,7 @@ import ../rules/body { Depth, pupil_height }
 import ../rules/cuts { Arrangement, Column, Piece, column_width, columns }
 import ../rules/design { Design, Pupil, pupil_in }
 import ./child { Child, Seams }
+import ./crayons { ink }
 import ./room { Backdrop, Bunting, Hanging }
 import ./stands { Stand, VaultingBox }
 
@@ -16,7 +17,7 @@ pub view Pieces(design: Design, arrangement: Arrangement) {
       class="piece piece-{piece.name}"
       style.transform="translateX({design.cuts.shift(piece, arrangement)}px)"
     >
-      <PieceOfPaper design={design} piece={piece}/>
+      <g class="paper"><PieceOfPaper design={design} piece={piece}/></g>
     </g>
   }
 }
@@ -47,6 +48,16 @@ view PieceOfPaper(design: Design, piece: Piece) {
       </g>
     }
   </svg>
+  <rect
+    x={area.x}
+    y={area.y}
+    width={area.width}
+    height={area.height}
+    fill="none"
+    stroke={ink}
+    stroke-opacity="0.3"
+    stroke-width="5"
+  />
 }
 
 view Posed(pupil: Pupil, column: Column, depth: Depth) {
