@@ -1,13 +1,60 @@
+import router
+import widgets/tabs
 import ./rules/puzzle { Puzzle }
 import ./rules/sample { class_in_a_row }
 import ./rules/solver { solved }
 import ./trick { Trick }
+import ./workshop/draft
+import ./workshop/dragging
+import ./workshop/workshop { Workshop }
+
+table Screen | label: Str {
+  trick      | "The trick"
+  make       | "Make your own"
+}
 
 const sample_puzzle = Puzzle.of(solved(class_in_a_row)) else panic("the solver finishes any design")
 
+live screen = Screen.from_name(router.fragment()) else :trick
+live own_puzzle = Puzzle.of(draft.current)
+live shown_puzzle = @own_puzzle else sample_puzzle
+
+// A handle that has left the screen never hears the pointer let go.
+task drop_on_leaving {
+  restart on @screen
+
+  dragging.cancel()
+}
+
 view Page() {
-  <div class="page">
-    <header class="masthead"><h1>"The " <em>"Extra"</em> " Pupil"</h1></header>
-    <main><Trick puzzle={sample_puzzle}/></main>
+  <div class="page" on.keydown.escape={dragging.cancel()}>
+    <header class="masthead">
+      <h1>"The " <em>"Extra"</em> " Pupil"</h1>
+      <tabs.Tabs
+        id="screens"
+        aria-label="Screens"
+        items={Screen.all}
+        selected={@screen}
+        on.select={router.step("#{value.name}")}
+      >
+        view label(tab) { {tab.label} }
+      </tabs.Tabs>
+    </header>
+    <main>
+      <tabs.Panel id="screens">
+        if @own_puzzle is none and @screen != :make {
+          <p class="alert warning">
+            <span>
+              "Your design isn't finished, so this is the sample class. "
+              <a href="#make">"Finish yours"</a>
+            </span>
+          </p>
+        }
+        match @screen {
+          :trick => <Trick puzzle={@shown_puzzle}/>
+          :make => <Workshop/>
+        }
+      </tabs.Panel>
+    </main>
   </div>
 }

@@ -21,15 +21,16 @@ pub view Trick(puzzle: Puzzle) {
         <Icon name={icons.arrow_left_right}/>"Swap the top pieces"
       </button>
     </header>
-    <svg
-      class="picture"
-      viewBox="0 0 {picture_width} {picture_height}"
-      role="img"
-      aria-label="A class picture in three pieces, with {@count} children"
-      on.click={@swaps += 1}
-    >
-      <Pieces design={puzzle.design} arrangement={@arrangement}/>
-    </svg>
+    <div role="presentation" on.click={@swaps += 1}>
+      <svg
+        class="picture"
+        viewBox="0 0 {picture_width} {picture_height}"
+        role="img"
+        aria-label="A class picture in three pieces, with {@count} children"
+      >
+        <Pieces design={puzzle.design} arrangement={@arrangement}/>
+      </svg>
+    </div>
     <HeadNumbers key={@swaps} design={puzzle.design} arrangement={@arrangement}/>
   </section>
 }

@@ -1,0 +1,58 @@
+figure { min-width: 0; margin: 0 }
+
+figcaption {
+  display: flex;
+  align-items: baseline;
+  justify-content: space-between;
+  margin: 0 0 0.9rem;
+  color: inherit;
+  font-size: 1.15rem;
+}
+
+h2 { margin: 0; font-size: inherit }
+figcaption b { color: var(--pencil) }
+
+.board { position: relative; container-type: inline-size; user-select: none }
+.grip { position: absolute; cursor: ns-resize; touch-action: none }
+.pupil-grip { width: calc(100% / 13); border-radius: 8px }
+.pupil-grip:hover { background: #2563eb1a }
+.pupil-grip.selected { box-shadow: 0 0 0 2px #2563eb }
+.pupil-grip:focus-visible { outline: 4px solid #2563eb; outline-offset: 0 }
+
+.name-tag {
+  position: absolute;
+  top: calc(100% + 3px);
+  left: 50%;
+  translate: -50%;
+  max-width: 100%;
+  padding-inline: 0.35em;
+  overflow: hidden;
+  border-radius: 1em;
+  background: var(--chalk);
+  color: var(--ink);
+  font-size: clamp(0.5rem, 1.8cqi, 0.85rem);
+  font-weight: 700;
+  text-overflow: ellipsis;
+  white-space: nowrap;
+}
+
+.selected .name-tag { background: #2563eb; color: #fff }
+
+.long-cut { position: absolute; inset-inline: 0; border-top: 1px dashed var(--ink) }
+.short-cut { position: absolute; top: 0; border-left: 1px dashed var(--ink) }
+
+.scissors {
+  z-index: 1;
+  display: grid;
+  place-items: center;
+  width: 1.9rem;
+  height: 1.9rem;
+  border-radius: 50%;
+  background: var(--pencil);
+  box-shadow: 0 1px 4px #0008;
+  color: var(--ink);
+  outline-color: var(--chalk);
+}
+
+.long-cut .scissors { translate: -85% -50% }
+.short-cut .scissors { translate: -50% -45%; rotate: 90deg; cursor: ew-resize }

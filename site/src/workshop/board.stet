@@ -1,0 +1,159 @@
+// One arrangement of the draft, with handles laid over it.
+import icons { Icon }
+import ../art/picture { Pieces }
+import ../head_numbers { HeadNumbers }
+import ../rules/body { pupil_height }
+import ../rules/cuts {
+  Arrangement, Column, Cuts, column_count, column_width, highest_level, lowest_level,
+  picture_height, picture_width,
+}
+import ../rules/design { Design, PupilId, column_of, pupil_count }
+import ../rules/joins { head_count }
+import ../units { centimeters }
+import ./draft
+import ./dragging
+import ./handles { Handle }
+
+fn percent_across(x: Int) -> F64 { 100.0 * F64(x) / F64(picture_width) }
+fn percent_down(y: Int) -> F64 { 100.0 * F64(y) / F64(picture_height) }
+
+pub view Board(design: Design, arrangement: Arrangement) {
+  caption = if arrangement == :printed { "As printed" } else { "Swapped" }
+
+  <figure class="board-{arrangement.name}">
+    <figcaption>
+      <h2>{caption}</h2><b>{head_count(design, arrangement).with_noun("head")}</b>
+    </figcaption>
+    <div
+      class="board"
+      on.pointermove={dragging.follow(event)}
+      on.pointerup={dragging.release(event)}
+      on.pointercancel={dragging.interrupt(event)}
+    >
+      <svg
+        class="picture"
+        viewBox="0 0 {picture_width} {picture_height}"
+        role="img"
+        aria-label="The class, {arrangement.name}"
+      >
+        <Pieces design={design} arrangement={arrangement}/>
+      </svg>
+      <CutLines cuts={design.cuts} arrangement={arrangement}/>
+      for id in 0..pupil_count {
+        match arrangement {
+          :printed => <WholePupil design={design} id={id}/>
+          :swapped => <PartedPupil design={design} id={id}/>
+        }
+      }
+    </div>
+    <HeadNumbers design={design} arrangement={arrangement}/>
+  </figure>
+}
+
+// The empty handler makes the pointer stay with this element. Its moves bubble up to the board.
+view Grip(handle: Handle, children: view(), ...div) {
+  <div
+    ...
+    class="grip"
+    on.pointerdown={dragging.grab(handle, event)}
+    on.pointermove={}
+    on.keydown={dragging.nudge(handle, event)}
+  >
+    children()
+  </div>
+}
+
+view PupilGrip(id: PupilId, column: Column, top: Int, height: Int, children: view(), ...div) {
+  <Grip
+    ...
+    handle={:pupil(id)}
+    class="pupil-grip"
+    class.selected={draft.selected == id}
+    style.left="{percent_across(column * column_width)}%"
+    style.top="{percent_down(top)}%"
+    style.height="{percent_down(height)}%"
+  >
+    children()
+  </Grip>
+}
+
+view WholePupil(design: Design, id: PupilId) {
+  pupil = design.pupils[id]
+
+  <PupilGrip
+    id={id}
+    column={column_of(id)}
+    top={pupil.top}
+    height={pupil_height}
+    role="slider"
+    tabindex="0"
+    aria-label={pupil.name}
+    aria-orientation="vertical"
+    aria-valuemin="0"
+    aria-valuemax={pupil_height}
+    aria-valuenow={design.depth(id)}
+    aria-valuetext="{centimeters(design.depth(id))} above the cut"
+    on.focus={draft.select(id)}
+  >
+    <span class="name-tag">{pupil.name}</span>
+  </PupilGrip>
+}
+
+// In the swapped picture a pupil is in two places, and either half can be dragged.
+view PartedPupil(design: Design, id: PupilId) {
+  (top, depth) = (design.pupils[id].top, design.depth(id))
+
+  <PupilGrip
+    id={id}
+    data-upper={id}
+    column={design.cuts.column_under(column_of(id), :swapped)}
+    top={top}
+    height={depth}
+  />
+  <PupilGrip
+    id={id}
+    data-lower={id}
+    column={column_of(id)}
+    top={top + depth}
+    height={pupil_height - depth}
+  />
+}
+
+view CutLines(cuts: Cuts, arrangement: Arrangement) {
+  first_piece = cuts.area(if arrangement == :printed { :left } else { :right })
+
+  <div class="long-cut" style.top="{percent_down(cuts.level)}%">
+    if arrangement == :printed {
+      <Scissors
+        handle={:long_cut}
+        aria-label="The long cut"
+        aria-orientation="vertical"
+        aria-valuemin={picture_height - lowest_level}
+        aria-valuemax={picture_height - highest_level}
+        aria-valuenow={picture_height - cuts.level}
+        aria-valuetext="{centimeters(picture_height - cuts.level)} high"
+      />
+    }
+  </div>
+  <div
+    class="short-cut"
+    style.left="{percent_across(first_piece.width)}%"
+    style.height="{percent_down(cuts.level)}%"
+  >
+    if arrangement == :printed {
+      <Scissors
+        handle={:short_cut}
+        aria-label="The short cut"
+        aria-valuemin="1"
+        aria-valuemax={column_count - 1}
+        aria-valuenow={cuts.split}
+      />
+    }
+  </div>
+}
+
+view Scissors(handle: Handle, ...div) {
+  <Grip ... handle={handle} class="scissors" role="slider" tabindex="0">
+    <Icon name={icons.scissors}/>
+  </Grip>
+}

@@ -1,0 +1,88 @@
+import test_tabs { BrowserTab, css, open_blank_tab, open_tab }
+import ../reading { drawn_top, numbers }
+
+with test_tabs
+
+// Presses the middle of a handle, and moves the pointer by this many millimeters of the picture.
+fn pull(tab: BrowserTab, handle: Str, right: F64 = 0.0, down: F64 = 0.0) {
+  page = tab.bounding_box(css("body"))
+  grip = tab.bounding_box(handle)
+  scale = tab.bounding_box(css(".board-printed .board")).width / 6760.0
+  (x, y) = (grip.x + grip.width / 2.0 - page.x, grip.y + grip.height / 2.0 - page.y)
+  tab.point_at(css("body"), x, y)
+  tab.pointer_down()
+  tab.point_at(css("body"), x + right * scale, y + down * scale)
+}
+
+fn tops(tab: BrowserTab, column: Int) -> List<F64> {
+  [drawn_top(tab, ".board-printed", column), drawn_top(tab, ".board-swapped", column)]
+}
+
+test "a dragged pupil moves in both pictures, and stays put once let go" {
+  tab = open_tab("/#make")
+  expect tops(tab, 0) == [660.0, 660.0]
+  pull(tab, "Ada", right: 900.0, down: 300.0)
+  expect tops(tab, 0) == [960.0, 960.0]
+  tab.pointer_up()
+  tab.hover("Kit")
+  expect tops(tab, 0) == [960.0, 960.0]
+}
+
+test "dragging the child on the vaulting box down moves a head to another column" {
+  tab = open_tab("/#make")
+  expect tab.texts(css("figcaption b")) == ["12 heads", "13 heads"]
+  pull(tab, css("[data-upper='10']"), down: 1100.0)
+  tab.pointer_up()
+  expect tops(tab, 11) == [1460.0, 1460.0]
+
+  // Kit's head is now on the base, underneath the whole of Dev.
+  expect tab.count(css(".board-swapped .head-numbers div:nth-child(7) span")) == 0
+  expect tab.texts(css(".board-swapped .head-numbers div:nth-child(12) span")) == ["11", "12"]
+}
+
+test "Escape puts a pupil back, and ends the drag" {
+  tab = open_tab("/#make")
+  pull(tab, css("[data-lower='0']"), down: 300.0)
+  tab.press("escape")
+  tab.point_at(css(".board-swapped .board"), 20.0, 20.0)
+  tab.pointer_up()
+  expect tops(tab, 0) == [660.0, 660.0]
+}
+
+test "a second finger can't take over, and a canceled touch puts the pupil back" {
+  tab = open_blank_tab()
+  tab.add_touch_screen()
+  tab.visit("/#make")
+  tab.finger_down("Cleo", 20.0, 20.0)
+  tab.finger_down("Kit", 20.0, 20.0, finger: 2)
+  tab.finger_move("Kit", 20.0, 60.0, finger: 2)
+  tab.finger_up(finger: 2)
+  expect tops(tab, 2) == [1000.0, 1000.0] and tops(tab, 11) == [360.0, 360.0]
+
+  tab.finger_move("Cleo", 20.0, 60.0)
+  expect tops(tab, 2)[0] > 1000.0
+  tab.cancel_touch()
+  expect tops(tab, 2) == [1000.0, 1000.0]
+}
+
+test "the short cut snaps to a gap between pupils, and the long cut stops at its limit" {
+  tab = open_tab("/#make")
+  pull(tab, "The short cut", right: 900.0)
+  tab.pointer_up()
+  pull(tab, "The long cut", down: -900.0)
+  tab.pointer_up()
+  for board in [".board-printed", ".board-swapped"] {
+    expect numbers(tab, "{board} .piece-left svg", "viewBox") == [0.0, 0.0, 7.0 * 520.0, 1400.0]
+  }
+}
+
+test "the arrow keys move pupils and cuts" {
+  tab = open_tab("/#make")
+  tab.press_in("Ada", "up")
+  tab.press("shift+down")
+  expect tops(tab, 0) == [700.0, 700.0]
+  tab.press_in("The long cut", "down")
+  tab.press_in("The short cut", "shift+left")
+  expect numbers(tab, ".board-printed .piece-left svg", "viewBox") == [0.0, 0.0, 520.0, 1610.0]
+  expect tab.attribute("Ada", "aria-valuetext") == "91 cm above the cut"
+}

@@ -1,0 +1,24 @@
+// The screen where a maker builds their own puzzle.
+import ./board { Board }
+import ./draft
+import ./dragging
+
+pub view Workshop() {
+  // A button that's let go in another window is never reported.
+  task drop_when_away {
+    loop {
+      await Window.wait_for(["blur"])
+      dragging.cancel()
+    }
+  }
+
+  <section class="workshop">
+    <div class="boards mat">
+      <Board design={draft.current} arrangement={:printed}/>
+      <Board design={draft.current} arrangement={:swapped}/>
+      <p>
+        "Drag a pupil up or down in either picture, or drag the scissors to move a cut. The arrow keys work too."
+      </p>
+    </div>
+  </section>
+}
