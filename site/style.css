@@ -11,6 +11,7 @@
   --ink: #33261f;
   --pencil: #f9c846;
   --red-pen: #d23a2a;
+  --amber: #f59e0b;
 }
 
 h1, h2, h3 { font-family: var(--font-heading); font-weight: 700; letter-spacing: 0 }

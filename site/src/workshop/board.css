@@ -3,7 +3,7 @@ figure { min-width: 0; margin: 0 }
 figcaption {
   display: flex;
   align-items: baseline;
-  justify-content: space-between;
+  gap: 0.8rem;
   margin: 0 0 0.9rem;
   color: inherit;
   font-size: 1.15rem;
@@ -56,3 +56,25 @@ figcaption b { color: var(--pencil) }
 
 .long-cut .scissors { translate: -85% -50% }
 .short-cut .scissors { translate: -50% -45%; rotate: 90deg; cursor: ew-resize }
+
+.fault-ring {
+  position: absolute;
+  width: calc(100% / 13);
+  height: 8%;
+  translate: 0 -50%;
+  border: 2px solid var(--red-pen);
+  border-radius: 50%;
+  box-shadow: 0 0 0 1px var(--chalk);
+  pointer-events: none;
+}
+
+.fault-ring.is-width { border-color: var(--amber) }
+
+.fault-foot {
+  position: absolute;
+  bottom: -0.2rem;
+  display: grid;
+  justify-content: center;
+  width: calc(100% / 13);
+  pointer-events: none;
+}

@@ -12,7 +12,9 @@ import ../rules/joins { head_count }
 import ../units { centimeters }
 import ./draft
 import ./dragging
+import ./findings { findings_in }
 import ./handles { Handle }
+import ./report { FaultSign }
 
 fn percent_across(x: Int) -> F64 { 100.0 * F64(x) / F64(picture_width) }
 fn percent_down(y: Int) -> F64 { 100.0 * F64(y) / F64(picture_height) }
@@ -45,6 +47,7 @@ pub view Board(design: Design, arrangement: Arrangement) {
           :swapped => <PartedPupil design={design} id={id}/>
         }
       }
+      if arrangement == :swapped { <FaultRings design={design}/> }
     </div>
     <HeadNumbers design={design} arrangement={arrangement}/>
   </figure>
@@ -63,12 +66,12 @@ view Grip(handle: Handle, children: view(), ...div) {
   </div>
 }
 
-view PupilGrip(id: PupilId, column: Column, top: Int, height: Int, children: view(), ...div) {
+view PupilGrip(pupil: PupilId, column: Column, top: Int, height: Int, children: view(), ...div) {
   <Grip
     ...
-    handle={:pupil(id)}
+    handle={:pupil(pupil)}
     class="pupil-grip"
-    class.selected={draft.selected == id}
+    class.selected={draft.selected == pupil}
     style.left="{percent_across(column * column_width)}%"
     style.top="{percent_down(top)}%"
     style.height="{percent_down(height)}%"
@@ -81,7 +84,8 @@ view WholePupil(design: Design, id: PupilId) {
   pupil = design.pupils[id]
 
   <PupilGrip
-    id={id}
+    pupil={id}
+    id="pupil-{id}"
     column={column_of(id)}
     top={pupil.top}
     height={pupil_height}
@@ -104,19 +108,35 @@ view PartedPupil(design: Design, id: PupilId) {
   (top, depth) = (design.pupils[id].top, design.depth(id))
 
   <PupilGrip
-    id={id}
+    pupil={id}
     data-upper={id}
     column={design.cuts.column_under(column_of(id), :swapped)}
     top={top}
     height={depth}
   />
   <PupilGrip
-    id={id}
+    pupil={id}
     data-lower={id}
     column={column_of(id)}
     top={top + depth}
     height={pupil_height - depth}
   />
+}
+
+view FaultRings(design: Design) {
+  for finding in findings_in(design) {
+    left = percent_across(finding.column * column_width)
+    <div
+      class="fault-ring"
+      class.is-width={finding.is_only_width}
+      data-column={finding.column}
+      style.left="{left}%"
+      style.top="{percent_down(design.cuts.level)}%"
+    ></div>
+    <div class="fault-foot" style.left="{left}%">
+      <FaultSign is_only_width={finding.is_only_width}/>
+    </div>
+  }
 }
 
 view CutLines(cuts: Cuts, arrangement: Arrangement) {

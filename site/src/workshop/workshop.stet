@@ -2,6 +2,7 @@
 import ./board { Board }
 import ./draft
 import ./dragging
+import ./report { Report }
 
 pub view Workshop() {
   // A button that's let go in another window is never reported.
@@ -20,5 +21,6 @@ pub view Workshop() {
         "Drag a pupil up or down in either picture, or drag the scissors to move a cut. The arrow keys work too."
       </p>
     </div>
+    <Report design={draft.current}/>
   </section>
 }

@@ -1,0 +1,82 @@
+// Says whether the draft is finished, lists what's wrong with it, and offers help.
+import icons { Icon }
+import ../rules/colors { colors_match, match_colors }
+import ../rules/cuts { column_count }
+import ../rules/design { Design }
+import ../rules/puzzle { is_finished }
+import ../rules/solver { line_up, solved }
+import ../rules/widths { match_widths }
+import ./draft
+import ./findings { Finding, findings_in }
+
+pub view Report(design: Design) {
+  found = findings_in(design)
+
+  <section class="report card stack">
+    <h2 role="status">
+      if is_finished(design) {
+        "Finished! Every join fits."
+      } else {
+        "Not finished: {column_count - found.size} of {column_count} joins fit."
+      }
+    </h2>
+    <Help design={design} has_mismatch={found.any(finding => finding.is_only_width)}/>
+    if found.is_empty() {
+      <WhatNext has_color_change={not colors_match(design)}/>
+    } else {
+      <ul>
+        for finding in found { <FindingRow finding={finding}/> }
+      </ul>
+    }
+  </section>
+}
+
+view Help(design: Design, has_mismatch: Bool) {
+  <div class="row">
+    <button
+      class.primary={has_mismatch}
+      disabled={not has_mismatch}
+      on.click={draft.change(match_widths)}
+    >
+      "Match the widths"
+    </button>
+    <button disabled={colors_match(design)} on.click={draft.change(match_colors)}>
+      "Match the colors"
+    </button>
+    <button disabled={is_finished(design)} on.click={draft.change(it => it = solved(it))}>
+      "Solve it for me"
+    </button>
+    <button on.click={draft.change(line_up)}>"Start from a row"</button>
+  </div>
+}
+
+view WhatNext(has_color_change: Bool) {
+  if has_color_change {
+    <p class="warning">"A color changes at the cut, which may give the trick away."</p>
+  }
+  <p>
+    "Twelve children become thirteen. "
+    <a href="#trick">"Try it out"</a>
+    ", or "
+    <a href="#print">"print it"</a>
+    " for a friend."
+  </p>
+  <p class="muted">
+    "For a challenge, move the short cut, or start from a row. The secret is to cut each pupil a little nearer the feet than the one whose top lands on them."
+  </p>
+}
+
+view FindingRow(finding: Finding) {
+  <li>
+    <button class="plain" on.click={Window.focus("pupil-{finding.pupil}")}>
+      <FaultSign is_only_width={finding.is_only_width}/>
+      <span><b>"{finding.place}. "</b>{finding.advice}</span>
+    </button>
+  </li>
+}
+
+pub view FaultSign(is_only_width: Bool) {
+  <span class="fault-sign" class.is-width={is_only_width}>
+    <Icon name={if is_only_width { icons.move_horizontal } else { icons.move_vertical }}/>
+  </span>
+}
