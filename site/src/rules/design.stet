@@ -32,6 +32,11 @@ pub fn pupil_in(column: Column) -> PupilId? {
   if column < empty_column { column } else { column - 1 }
 }
 
+pub fn Design.name_of(self, id: PupilId) -> Text {
+  name = @pupils[id].name.trim()
+  if name.is_empty() { "Pupil {id + 1}" } else { name }
+}
+
 // How much of a pupil is above the long cut.
 pub fn Design.depth(self, id: PupilId) -> Depth {
   (@cuts.level - @pupils[id].top).clamp(0, pupil_height)

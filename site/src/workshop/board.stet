@@ -81,17 +81,15 @@ view PupilGrip(pupil: PupilId, column: Column, top: Int, height: Int, children: 
 }
 
 view WholePupil(design: Design, id: PupilId) {
-  pupil = design.pupils[id]
-
   <PupilGrip
     pupil={id}
     id="pupil-{id}"
     column={column_of(id)}
-    top={pupil.top}
+    top={design.pupils[id].top}
     height={pupil_height}
     role="slider"
     tabindex="0"
-    aria-label={pupil.name}
+    aria-label={design.name_of(id)}
     aria-orientation="vertical"
     aria-valuemin="0"
     aria-valuemax={pupil_height}
@@ -99,7 +97,7 @@ view WholePupil(design: Design, id: PupilId) {
     aria-valuetext="{centimeters(design.depth(id))} above the cut"
     on.focus={draft.select(id)}
   >
-    <span class="name-tag">{pupil.name}</span>
+    <span class="name-tag">{design.name_of(id)}</span>
   </PupilGrip>
 }
 

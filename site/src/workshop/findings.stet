@@ -33,7 +33,7 @@ pub fn finding_at(design: Design, column: Column) -> Finding? {
   }
 }
 
-fn name_of(design: Design, side: Half?) -> Text? { side.map(half => design.pupils[half.id].name) }
+fn name_of(design: Design, side: Half?) -> Text? { side.map(half => design.name_of(half.id)) }
 
 fn advice_for(fault: Fault, upper: Text?, lower: Text?) -> Text {
   thicken = moves(lower, upper)

@@ -1,5 +1,5 @@
 .workshop, .boards { display: grid; grid-template-columns: repeat(2, minmax(0, 1fr)) }
-.workshop { gap: 0.9rem; align-items: start }
+.workshop { grid-template-columns: minmax(0, 4fr) minmax(0, 5fr); gap: 0.9rem }
 .boards { grid-column: 1 / -1; gap: 0.25rem 1.25rem; padding: 0.7rem 1.25rem 0.7rem 1.9rem }
 .boards p { grid-column: 1 / -1; margin: 0; text-align: center }
 

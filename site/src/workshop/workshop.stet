@@ -2,6 +2,7 @@
 import ./board { Board }
 import ./draft
 import ./dragging
+import ./inspector { Inspector }
 import ./report { Report }
 
 pub view Workshop() {
@@ -22,5 +23,6 @@ pub view Workshop() {
       </p>
     </div>
     <Report design={draft.current}/>
+    <Inspector design={draft.current} id={draft.selected}/>
   </section>
 }

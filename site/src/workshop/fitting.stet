@@ -1,0 +1,102 @@
+// A close look at one pupil's two joins, with sliders for fine work.
+import ../art/crayons { ink }
+import ../art/picture { middle_of }
+import ../art/slices { JoinedChild }
+import ../rules/body { Part, pupil_height }
+import ../rules/cuts { column_width }
+import ../rules/design { Design, PupilId, column_of, highest_top, lowest_top }
+import ../rules/joins { Half, Join, join_at }
+import ../rules/solver { place_pupil }
+import ../units { centimeters }
+import ./draft
+
+pub view Fitting(design: Design, id: PupilId) {
+  level = design.cuts.level
+
+  <CloseUp design={design} id={id}/>
+  <div class="sliders">
+    <Slider
+      label="Above the cut"
+      length={design.depth(id)}
+      least={max(level - lowest_top, 0)}
+      most={min(level - highest_top, pupil_height)}
+      step={10}
+      on.slide={draft.try_out(it => it.move_pupil(id, level - value))}
+    />
+    for part in Part.all if part != :ears {
+      <Slider
+        label="Width of {part.name}"
+        length={design.pupils[id].build.width(part)}
+        least={part.narrowest()}
+        most={part.widest()}
+        on.slide={draft.try_out(it => it.pupils[id].build.set_width(part, value))}
+      />
+    }
+    <button class="small" on.click={draft.change(it => place_pupil(edit it, id))}>
+      "Find a good height"
+    </button>
+  </div>
+}
+
+view Slider(label: Str, length: Int, least: Int, most: Int, step: Int = 1, on.slide: Int) {
+  <label>
+    <span>{label}</span>
+    <input
+      type="range"
+      aria-label={label}
+      aria-valuetext={centimeters(length)}
+      min={least}
+      max={most}
+      step={step}
+      value={length}
+      on.input={on.slide(value)}
+      on.change={draft.settle()}
+    />
+    <span class="length">{centimeters(length)}</span>
+  </label>
+}
+
+view CloseUp(design: Design, id: PupilId) {
+  home = column_of(id)
+  shown = [
+    join_at(design, :swapped, home),
+    join_at(design, :printed, home),
+    join_at(design, :swapped, design.cuts.column_under(home, :swapped)),
+  ]
+
+  <figure class="close-up">
+    <svg
+      class="diagram"
+      viewBox="0 -560 {3 * column_width} 1060"
+      role="img"
+      aria-label="The joins, close up"
+    >
+      <path d="M0 0H{3 * column_width}" stroke={ink} stroke-width="4" stroke-dasharray="16"/>
+      for index, join in shown key index {
+        <g data-join={index} transform="translate({middle_of(index)} 0)">
+          <JoinedChild design={design} join={join}/>
+          for part in Part.all if join.part_fault(part) is not none {
+            <RawEdge side={join.upper} part={part} y={-9}/>
+            <RawEdge side={join.lower} part={part} y={9}/>
+          }
+        </g>
+      }
+    </svg>
+    <figcaption>
+      <span>"Under {shown[0].upper.map(half => design.name_of(half.id)) else "nobody"}"</span>
+      <span>"As printed"</span>
+      <span>"On {shown[2].lower.map(half => design.name_of(half.id)) else "the box"}"</span>
+    </figcaption>
+  </figure>
+}
+
+// Marks the cut edge of a part that doesn't fit.
+view RawEdge(side: Half?, part: Part, y: Int) {
+  half = side else return
+
+  if part.is_cut_at(half.depth) {
+    span = half.build.span_at(part, half.depth)
+    (left, right) = (span.left / 2, span.right / 2)
+    <path class="raw-edge" d="M{left} {y}H{right}M{-left} {y}H{-right}"/>
+  }
+}

@@ -1,0 +1,40 @@
+import test_tabs { css, open_tab }
+import ../reading { drawn_top, numbers }
+
+with test_tabs
+
+test "the close-up shows the halves that meet the chosen pupil's" {
+  tab = open_tab("/#make")
+  tab.focus(css("#pupil-2"))
+  expect tab.texts(css(".close-up span")) == ["Under Gus", "As printed", "On Juno"]
+  expect tab.texts(css(".length")) == ["60 cm", "33 cm", "25 cm", "6.7 cm", "10.4 cm"]
+  expect numbers(tab, "[data-join='0'] svg:first-of-type", "viewBox")
+    == [-260.0, -150.0, 520.0, 630.0]
+  expect numbers(tab, "[data-join='2'] svg:last-of-type", "viewBox")
+    == [-260.0, 720.0, 520.0, 580.0]
+
+  tab.focus(css("#pupil-1"))
+  expect tab.texts(css(".close-up span")) == ["Under nobody", "As printed", "On Ivo"]
+}
+
+test "widening a cut part spoils both of its joins, and widening another spoils none" {
+  tab = open_tab("/#make")
+  tab.focus(css("#pupil-2"))
+  tab.type("Width of head", "400")
+  expect tab.count(css(".report li")) == 0 and tab.count(css(".raw-edge")) == 0
+
+  tab.type("Width of body", "270")
+  expect tab.count(css(".raw-edge")) == 4
+  expect tab.texts(css(".report li")) == [
+    "Gus on Cleo. At the body, 25 cm meets 27 cm.",
+    "Cleo on Juno. At the body, 27 cm meets 25 cm.",
+  ]
+}
+
+test "the slider sets a height, and the hint finds one that works" {
+  tab = open_tab("/#make")
+  tab.type("Above the cut", "900")
+  expect drawn_top(tab, ".board-printed", 4) == 700.0
+  tab.click("Find a good height")
+  expect tab.value("Above the cut") == "260" and tab.count(css(".report li")) == 0
+}
