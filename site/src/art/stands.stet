@@ -106,6 +106,8 @@ pub view VaultingBox(top: Int, title: Str) {
     y={top + 515 + size / 3}
     text-anchor="middle"
     font-size={size}
+    textLength={if title.char_count() > 4 { 400 }}
+    lengthAdjust="spacingAndGlyphs"
     font-weight="700"
     fill={chalk}
   >

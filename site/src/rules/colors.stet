@@ -1,6 +1,6 @@
 // A join can fit perfectly and still give the trick away, if the color changes at the cut.
 import ./body { Depth }
-import ./design { Design, chain }
+import ./design { Design, PupilId, chain }
 import ./look { Surface }
 
 // The depths between which each surface shows.
@@ -15,16 +15,25 @@ pub table Patch | surface: Surface | top: Depth | bottom: Depth {
 
 fn Patch.is_cut_at(self, depth: Depth) -> Bool { @top < depth < @bottom }
 
-// Where a patch runs across a join, the lower pupil borrows the upper one's crayon.
-pub fn match_colors(edit design: Design) {
-  ids = chain(design.cuts)
-  for place in 1..ids.size {
-    (upper, lower) = (ids[place - 1], ids[place])
-    for patch in Patch.all {
-      if patch.is_cut_at(design.depth(upper)) and patch.is_cut_at(design.depth(lower)) {
-        crayon = design.pupils[upper].look.crayon(patch.surface)
-        design.pupils[lower].look.set_crayon(patch.surface, crayon)
-      }
+// The runs of pupils along the chain who are all cut through this patch.
+fn runs_through(design: Design, patch: Patch) -> List<List<PupilId>> {
+  var runs: List<List<PupilId>> = [[]]
+  for id in chain(design.cuts) {
+    if patch.is_cut_at(design.depth(id)) { runs[runs.size - 1].push(id) } else { runs.push([]) }
+  }
+
+  runs.filter(run => run.size > 1)
+}
+
+// Gives each run one color. If the favorite is in it, theirs is used, so that a color which the
+// maker has just chosen isn't painted over.
+pub fn match_colors(edit design: Design, favorite: PupilId? = none) {
+  for patch in Patch.all {
+    runs = runs_through(design, patch)
+    for run in runs {
+      leader = run.first_where(id => favorite == id) else run[0]
+      crayon = design.pupils[leader].look.crayon(patch.surface)
+      for id in run { design.pupils[id].look.set_crayon(patch.surface, crayon) }
     }
   }
 }

@@ -6,3 +6,4 @@ figcaption { display: grid; grid-template-columns: repeat(3, 1fr); margin-top: 0
 .sliders button { justify-self: start }
 label { grid-template-columns: 6.5rem minmax(0, 1fr) 3.6rem; gap: 0.4rem; align-items: center }
 .length { font-weight: 400; font-variant-numeric: tabular-nums; text-align: end }
+label > * { grid-column: auto }

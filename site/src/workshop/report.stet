@@ -40,7 +40,10 @@ view Help(design: Design, has_mismatch: Bool) {
     >
       "Match the widths"
     </button>
-    <button disabled={colors_match(design)} on.click={draft.change(match_colors)}>
+    <button
+      disabled={colors_match(design)}
+      on.click={draft.change(it => match_colors(edit it, favorite: draft.selected))}
+    >
       "Match the colors"
     </button>
     <button disabled={is_finished(design)} on.click={draft.change(it => it = solved(it))}>

@@ -1,0 +1,54 @@
+import test_tabs { BrowserTab, css, open_tab }
+
+with test_tabs
+
+fn dress_cleo() -> BrowserTab {
+  tab = open_tab("/#make")
+  tab.focus(css("#pupil-2"))
+  tab.click("Name and dress")
+  tab
+}
+
+test "a name belongs to one pupil, and a blank one gets a number" {
+  tab = dress_cleo()
+  tab.type("Name", "Zoë")
+  tab.focus(css("#pupil-0"))
+  expect tab.value("Name") == "Ada"
+  tab.type("Name", " ")
+  expect tab.texts(css(".name-tag"))[..4] == ["Pupil 1", "Ben", "Zoë", "Dev"]
+}
+
+test "the class's name goes on the slate" {
+  tab = dress_cleo()
+  tab.type("Class", "The Otters")
+  expect tab.has_text(css(".board-printed .piece-base"), "The Otters")
+}
+
+test "a new outfit is drawn, and leaves the design finished" {
+  tab = dress_cleo()
+  lenses = css(".board-swapped .piece-left [data-column='2'] circle[r='48']")
+  expect tab.count(lenses) == 0
+  tab.type("Face", "Glasses")
+  tab.type("Hairdo", "Paper crown")
+  tab.type("Pattern", "Spots")
+  expect tab.count(lenses) == 2
+  expect tab.value("Hairdo") == "crown" and tab.value("Pattern") == "spots"
+  expect tab.is_visible("Finished! Every join fits.")
+}
+
+test "a color that changes at the cut is pointed out, and can be matched" {
+  tab = dress_cleo()
+  warning = "A color changes at the cut, which may give the trick away."
+  tab.click("Shoes: teal")
+  expect not tab.is_visible(warning)
+  tab.click("Sweater: red")
+  expect tab.is_visible(warning)
+  tab.click("Match the colors")
+  expect tab.is_checked("Sweater: red") and not tab.is_visible(warning)
+
+  // Gus comes before Cleo in the chain, and Finn comes two after.
+  for id in [6, 5] {
+    tab.focus(css("#pupil-{id}"))
+    expect tab.is_checked("Sweater: red")
+  }
+}
