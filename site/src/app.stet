@@ -1,9 +1,8 @@
 import router
 import widgets/tabs
 import ./rules/puzzle { Puzzle }
-import ./rules/sample { class_in_a_row }
-import ./rules/solver { solved }
 import ./trick { Trick }
+import ./workshop/commands
 import ./workshop/draft
 import ./workshop/dragging
 import ./workshop/workshop { Workshop }
@@ -13,7 +12,7 @@ table Screen | label: Str {
   make       | "Make your own"
 }
 
-const sample_puzzle = Puzzle.of(solved(class_in_a_row)) else panic("the solver finishes any design")
+const sample_puzzle = Puzzle.of(draft.sample_design) else panic("the solver finishes any design")
 
 live screen = Screen.from_name(router.fragment()) else :trick
 live own_puzzle = Puzzle.of(draft.current)
@@ -27,7 +26,7 @@ task drop_on_leaving {
 }
 
 view Page() {
-  <div class="page" on.keydown.escape={dragging.cancel()}>
+  <div class="page" on.keydown={if @screen == :make { commands.press(event) }}>
     <header class="masthead">
       <h1>"The " <em>"Extra"</em> " Pupil"</h1>
       <tabs.Tabs

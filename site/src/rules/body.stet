@@ -1,6 +1,7 @@
 // The shape of a cartoon pupil. Every length is in millimeters of a life-size child, and a depth is
 // measured down from the top of the head. The drawing and the check of the joins both take their
 // outlines from here.
+import json { Json }
 
 pub const pupil_height = 1300
 
@@ -52,7 +53,7 @@ pub fn Part.rounding_at(self, depth: Depth) -> Int {
 }
 
 // How wide each of a pupil's parts is at its widest, in the order of Part.
-pub data Build { widths: [Int; 5] }
+pub data Build is Json { widths: [Int; 5] }
   where every part in Part.all { part.narrowest() <= widths[Int(part)] <= part.widest() }
 
 pub const usual_build = Build {

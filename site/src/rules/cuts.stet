@@ -1,4 +1,5 @@
 // The paper: two cuts, the three pieces that they make, and the two ways to lay those down.
+import json { Json }
 
 // The picture is a row of columns, each with room for one child.
 pub const column_count = 13
@@ -17,7 +18,7 @@ pub const columns: [Column; 13] = [0, 1, 2, 3, 4, 5, 6, 7, 8, 9, 10, 11, 12]
 
 // The long cut goes right across the picture, `level` below its top. The short cut comes down to
 // meet it, and has `split` columns on its left.
-pub data Cuts { level: Level, split: Split }
+pub data Cuts is Json { level: Level, split: Split }
 
 // The top pieces are named for where they're printed.
 pub type Piece = base | left | right

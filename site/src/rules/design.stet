@@ -1,4 +1,5 @@
 // A design is one picture of twelve pupils, and where to cut it. It may or may not work yet.
+import json { Json }
 import ./body { Build, Depth, pupil_height }
 import ./cuts { Column, Cuts, column_count }
 import ./look { Look }
@@ -17,9 +18,9 @@ pub type PupilId = Int where 0 <= it < pupil_count
 pub type Top = Int where highest_top <= it <= lowest_top
 
 // `top` is how far the top of the head is below the top of the picture.
-pub data Pupil { name: Text, top: Top, build: Build, look: Look }
+pub data Pupil is Json { name: Text, top: Top, build: Build, look: Look }
 
-pub data Design { title: Text, cuts: Cuts, pupils: [Pupil; 12] }
+pub data Design is Json { title: Text, cuts: Cuts, pupils: [Pupil; 12] }
 
 pub fn column_of(id: PupilId) -> Column {
   claim pupil_in(result) == id

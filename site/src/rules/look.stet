@@ -1,4 +1,5 @@
 // How a pupil is drawn inside their outline. None of this changes whether a join fits.
+import json { Json }
 
 pub table Hairdo | label: Str {
   fringe         | "Fringe"
@@ -28,6 +29,10 @@ pub table Pattern | label: Str {
   zigzag          | "Zigzags"
 }
 
+pub Hairdo is Json
+pub Face is Json
+pub Pattern is Json
+
 // The things that can be colored in.
 pub table Surface | label: Str {
   hair            | "Hair"
@@ -42,7 +47,7 @@ pub type Crayon = Int where 0 <= it < crayon_count
 pub const crayon_count = 6
 
 // The crayons are in the order of Surface.
-pub data Look { hairdo: Hairdo, face: Face, pattern: Pattern, crayons: [Crayon; 5] }
+pub data Look is Json { hairdo: Hairdo, face: Face, pattern: Pattern, crayons: [Crayon; 5] }
 
 pub fn Look.crayon(self, surface: Surface) -> Crayon { @crayons[Int(surface)] }
 

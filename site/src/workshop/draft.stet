@@ -1,14 +1,24 @@
-// The design that the maker is working on.
+// The design that the maker is working on. It's saved in the browser, and its changes can be
+// undone.
+import storage
+import extra/undo { History }
 import ../rules/design { Design, PupilId }
 import ../rules/sample { class_in_a_row }
 import ../rules/solver { solved }
 
-var settled = solved(class_in_a_row)
+pub const sample_design = solved(class_in_a_row)
 
-// What the design looks like partway through a drag. It can still be abandoned.
+var history = History<Design>.new()
+
+// What the design looks like partway through a drag or a slide. It can still be abandoned.
 var trial: Design? = none
 
-pub live current = @trial else @settled
+// Once another tab has changed the design, an old step would erase that tab's work.
+live saved = storage.slot("extra-pupil", sample_design, on.outside_change: forget_steps())
+
+pub live current = @trial else @saved.value
+pub live can_undo = @history.can_undo()
+pub live can_redo = @history.can_redo()
 
 pub var selected: PupilId = 4
 
@@ -20,9 +30,12 @@ pub fn try_out(make_change: fn(edit Design)) {
   @trial = changed
 }
 
+// Keeps what has been tried out, as one step.
 pub fn settle() {
   changed = @trial.take() else return
-  @settled = changed
+  if changed == @saved.value { return }
+  @history.record(@saved.value)
+  @saved.set(changed)
 }
 
 pub fn abandon() { @trial = none }
@@ -30,4 +43,21 @@ pub fn abandon() { @trial = none }
 pub fn change(make_change: fn(edit Design)) {
   try_out(make_change)
   settle()
+}
+
+pub fn step_back() {
+  abandon()
+  var restored = copy @saved.value
+  if @history.undo(edit restored) { @saved.set(restored) }
+}
+
+pub fn step_forward() {
+  abandon()
+  var restored = copy @saved.value
+  if @history.redo(edit restored) { @saved.set(restored) }
+}
+
+fn forget_steps() {
+  abandon()
+  @history.clear()
 }

@@ -1,5 +1,6 @@
 // The screen where a maker builds their own puzzle.
 import ./board { Board }
+import ./commands { UndoButtons }
 import ./draft
 import ./dragging
 import ./inspector { Inspector }
@@ -16,6 +17,7 @@ pub view Workshop() {
 
   <section class="workshop">
     <div class="boards mat">
+      <UndoButtons class="undo-buttons"/>
       <Board design={draft.current} arrangement={:printed}/>
       <Board design={draft.current} arrangement={:swapped}/>
       <p>

@@ -1,0 +1,46 @@
+// Taking things back, by button or by key.
+import icons { Icon }
+import widgets/shortcuts { Command }
+import ./draft
+import ./dragging
+
+type Action = undo | redo | drop
+
+const commands = [
+  Command { id: Action.undo, label: "Undo", keys: "mod+z" },
+  Command { id: Action.redo, label: "Redo", keys: "mod+shift+z" },
+  Command { id: Action.drop, label: "Cancel the drag", keys: "escape" },
+]
+
+var listener = shortcuts.Listener()
+
+pub fn press(event: KeyEvent) {
+  if @listener.press(event, commands) is some(chosen) { run(chosen) }
+}
+
+fn run(chosen: Action) {
+  dragging.cancel()
+  match chosen {
+    :undo => draft.step_back()
+    :redo => draft.step_forward()
+    :drop => {}
+  }
+}
+
+pub view UndoButtons(...div) {
+  <div ...>
+    <button class="small" disabled={not draft.can_undo} on.click={run(:undo)}>
+      <Icon name={icons.undo_2}/>"Undo"
+    </button>
+    <button class="small" disabled={not draft.can_redo} on.click={run(:redo)}>
+      <Icon name={icons.redo_2}/>"Redo"
+    </button>
+    <button
+      class="small"
+      disabled={draft.current == draft.sample_design}
+      on.click={draft.change(it => it = draft.sample_design)}
+    >
+      "Back to the sample"
+    </button>
+  </div>
+}

@@ -1,0 +1,62 @@
+import test_tabs { BrowserTab, css, open_tab, wait }
+import ../reading { drawn_top }
+
+with test_tabs
+
+fn ada(tab: BrowserTab) -> F64 { drawn_top(tab, ".board-printed", 0) }
+
+test "a whole drag is one step, and a click is none" {
+  tab = open_tab("/#make")
+  tab.click(css("#pupil-0"))
+  expect tab.is_disabled("Undo")
+
+  tab.point_at(css("#pupil-0"), 10.0, 10.0)
+  tab.pointer_down()
+  for _ in 0..3 { tab.point_at(css("#pupil-0"), 10.0, 20.0) }
+  tab.pointer_up()
+  dropped_at = ada(tab)
+  expect dropped_at > 660.0
+
+  tab.click("Undo")
+  expect ada(tab) == 660.0 and tab.is_disabled("Undo")
+  tab.press("ctrl+shift+z")
+  expect ada(tab) == dropped_at and tab.is_disabled("Redo")
+}
+
+test "going back to the sample can be undone" {
+  tab = open_tab("/#make")
+  tab.press_in("Ada", "down")
+  tab.click("Back to the sample")
+  expect ada(tab) == 660.0
+  tab.press("ctrl+z")
+  expect ada(tab) == 670.0
+}
+
+test "a design outlasts a reload, unless what's saved is impossible" {
+  tab = open_tab("/#make")
+  tab.press_in("Ada", "down")
+  tab.reload()
+  expect ada(tab) == 670.0
+
+  text = tab.stored(:local, "extra-pupil") else panic("nothing was saved")
+  tab.store(:local, "extra-pupil", text.replace(`"split":5`, `"split":13`))
+  tab.reload()
+  expect ada(tab) == 660.0
+}
+
+test "Undo can't erase what another tab has done" {
+  (first, second) = (open_tab("/#make"), open_tab("/#make"))
+  first.press_in("Ada", "down")
+  wait(1s)
+  second.press_in("Ada", "down")
+  wait(1s)
+  expect ada(first) == 680.0 and first.is_disabled("Undo")
+}
+
+test "the workshop still works when nothing can be saved" {
+  tab = open_tab("/#make")
+  tab.set_storage_full(true)
+  tab.press_in("Ada", "down")
+  tab.press("down")
+  expect ada(tab) == 680.0
+}
