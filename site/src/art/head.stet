@@ -44,9 +44,9 @@ view Topknot(look: Look) {
 }
 
 view Hair(build: Build, look: Look) {
-  is_hat = look.hairdo == :bobble_hat
+  color: Literal = if look.hairdo == :bobble_hat { "#d8402f" } else { color_of(look, :hair) }
 
-  <g fill={color_of(look, if is_hat { :shoes } else { :hair })} stroke="none">
+  <g fill={color} stroke="none">
     <polygon points={band(build, :head, 0, 146)}/>
 
     // Each hairline is drawn 200 wide, and stretched to fit the head.

@@ -40,8 +40,9 @@ view Help(design: Design, has_mismatch: Bool) {
     >
       "Match the widths"
     </button>
+    // This waits for the heights to be right, or it would paint a level row all one color.
     <button
-      disabled={colors_match(design)}
+      disabled={not is_finished(design) or colors_match(design)}
       on.click={draft.change(it => match_colors(edit it, favorite: draft.selected))}
     >
       "Match the colors"

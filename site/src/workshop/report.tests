@@ -73,6 +73,7 @@ test "a level row gains nobody, and the page can solve it for the maker's own cu
   tab.click("Start from a row")
   expect tab.texts(css(".boards figcaption b")) == ["12 heads", "12 heads"]
   expect tab.is_visible("Not finished: 0 of 13 joins fit.")
+  expect tab.is_disabled("Match the colors")
 
   tab.click("Solve it for me")
   expect tab.texts(css(".boards figcaption b")) == ["12 heads", "13 heads"]
