@@ -52,12 +52,20 @@ pub fn Design.move_pupil(edit self, id: PupilId, top: Int) {
 // top lands in the empty column. Thirteen is prime, so this chain takes in the whole class wherever
 // the short cut is.
 pub fn chain(cuts: Cuts) -> List<PupilId> {
-  var ids = List<PupilId>()
-  var column: Column = empty_column
-  for _ in 0..pupil_count {
-    column = cuts.column_under(column, :swapped)
-    ids.push(pupil_in(column) else panic("the number of columns is prime"))
+  claim result.size == pupil_count
+  claim every later in 0..pupil_count {
+    every earlier in 0..later { result[earlier] != result[later] }
   }
 
-  ids
+  claim cuts.column_over(column_of(result[0]), :swapped) == empty_column
+  claim every place in 1..pupil_count {
+    cuts.column_over(column_of(result[place]), :swapped) == column_of(result[place - 1])
+  }
+
+  claim cuts.column_over(empty_column, :swapped) == column_of(result[pupil_count - 1])
+
+  List.filled_by(pupil_count, place => {
+    column = (empty_column - (place + 1) * cuts.split).floor_mod(column_count)
+    pupil_in(column) else panic("the number of columns is prime")
+  })
 }
