@@ -1,5 +1,6 @@
 import router
 import widgets/tabs
+import ./explain/explanation { Explanation }
 import ./rules/puzzle { Puzzle }
 import ./trick { Trick }
 import ./workshop/commands
@@ -9,6 +10,7 @@ import ./workshop/workshop { Workshop }
 
 table Screen | label: Str {
   trick      | "The trick"
+  explain    | "How it works"
   make       | "Make your own"
 }
 
@@ -51,6 +53,7 @@ view Page() {
         }
         match @screen {
           :trick => <Trick puzzle={@shown_puzzle}/>
+          :explain => <Explanation puzzle={@shown_puzzle}/>
           :make => <Workshop/>
         }
       </tabs.Panel>

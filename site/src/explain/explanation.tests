@@ -1,0 +1,40 @@
+import test_tabs { css, open_tab }
+import ../reading { numbers }
+
+with test_tabs
+
+test "the explanation has the maker's own slivers, in the order of the chain" {
+  tab = open_tab("/#make")
+  tab.press_in("Hana", "shift+up")
+  tab.click("How it works")
+
+  expect tab.texts(css(".who")).join(" ")
+    == "Ben Ivo Esme Lola Gus Cleo Juno Finn Ada Hana Dev Kit In all"
+  expect tab.texts(css(".how-much"))
+    == [5, 9, 12, 12, 10, 12, 12, 12, 10, 15, 5, 10, 124].map(length => "{length} cm")
+  cells = tab.texts(css("tbody td"))
+  expect cells.size == 12 * 5
+  expect cells[..5] == ["Ben", "5", "0", "5", "125"]
+  expect cells[45..50] == ["Hana", "109", "94", "15", "115"]
+  expect tab.texts(css(".sum")) == [
+    "Before: 12 children of 130 cm make 1560 cm.",
+    "After: they have shrunk to 1436 cm, and the one on the box is 124 cm. That's still 1560 cm.",
+  ]
+}
+
+test "Esme's sliver goes to the thirteenth place, and then settles with the stack" {
+  tab = open_tab("/#explain")
+  sliver = "[data-place='2']"
+  expect numbers(tab, "{sliver} svg", "viewBox") == [-260.0, 140.0, 520.0, 120.0]
+  expect numbers(tab, sliver, "style")[1..] == [2.5 * 520.0, 0.0]
+  tab.click("Stack them")
+  expect numbers(tab, sliver, "style")[1..] == [12.5 * 520.0, 0.0]
+  tab.click("Close the gaps")
+  expect numbers(tab, sliver, "style")[1..] == [12.5 * 520.0, 60.0]
+}
+
+test "the staircase's top slides by exactly one place" {
+  tab = open_tab("/#explain")
+  tab.type("Slide the top along", "100")
+  expect numbers(tab, ".tops", "transform") == [520.0, 0.0]
+}
