@@ -16,7 +16,7 @@
 
 h1, h2, h3 { font-family: var(--font-heading); font-weight: 700; letter-spacing: 0 }
 
-.page { max-width: 100rem; margin-inline: auto; padding: 0 clamp(0.6rem, 2vw, 1.5rem) 2rem }
+.page { max-width: 100rem; margin-inline: auto; padding: 0 clamp(0.6rem, 2vw, 1.5rem) 1rem }
 
 .masthead {
   display: flex;
@@ -46,3 +46,11 @@ h1, h2, h3 { font-family: var(--font-heading); font-weight: 700; letter-spacing:
 [role="tabpanel"] { margin: 0; padding: 0 }
 .alert { margin: 0 0 0.9rem }
 .diagram { display: block; width: 100%; border-radius: var(--radius); background: #fbefd5 }
+
+@page { size: landscape; margin: 12mm }
+
+@media print {
+  :root { --background: #fff }
+  .masthead, .alert { display: none }
+  .page { padding: 0 }
+}

@@ -1,6 +1,7 @@
 import router
 import widgets/tabs
 import ./explain/explanation { Explanation }
+import ./printout { Printout }
 import ./rules/puzzle { Puzzle }
 import ./trick { Trick }
 import ./workshop/commands
@@ -12,6 +13,7 @@ table Screen | label: Str {
   trick      | "The trick"
   explain    | "How it works"
   make       | "Make your own"
+  print      | "Print"
 }
 
 const sample_puzzle = Puzzle.of(draft.sample_design) else panic("the solver finishes any design")
@@ -55,6 +57,7 @@ view Page() {
           :trick => <Trick puzzle={@shown_puzzle}/>
           :explain => <Explanation puzzle={@shown_puzzle}/>
           :make => <Workshop/>
+          :print => <Printout puzzle={@shown_puzzle}/>
         }
       </tabs.Panel>
     </main>

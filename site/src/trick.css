@@ -34,6 +34,7 @@ p { margin: 0; font-size: 1.05rem }
 
 .swap:hover { background: #ffda73 }
 .picture { cursor: pointer }
+.onward { margin-top: 0.8rem; text-align: center }
 
 @media (max-width: 40rem) {
   header { padding: 0.5rem 0.5rem 0 }

@@ -33,6 +33,12 @@ pub view Trick(puzzle: Puzzle) {
     </div>
     <HeadNumbers key={@swaps} design={puzzle.design} arrangement={@arrangement}/>
   </section>
+  <p class="onward">
+    "You can do this with paper and scissors. "
+    <a href="#explain">"Find out how it works"</a>
+    ", or "
+    <a href="#make">"make your own"</a> "."
+  </p>
 }
 
 table patter(swaps: Int, arrangement: Arrangement) -> Str {
