@@ -1,5 +1,5 @@
 // What it takes for a design to be finished.
-import ./body { Part }
+import ./body { Build, Depth, Part }
 import ./cuts { Arrangement, Column, column_width, columns }
 import ./design { Design, PupilId, column_of, pupil_in }
 import ./joins { head_count, join_at }
@@ -33,6 +33,13 @@ pub fn Puzzle.of(take design: Design) -> Puzzle? {
   }
 
   Puzzle { design }
+}
+
+// Only the long cut can go through anyone. However wide a part is made, it stays inside its column,
+// and the short cut runs between columns. A span is in half millimeters, from the column's middle.
+pub proof fn short_cut_misses_everyone(build: Build, part: Part, depth: Depth) {
+  spec span = build.span_at(part, depth)
+  claim -column_width < span.left and span.right < column_width
 }
 
 // The rest is the brief's rule about joins. It's stated by where things lie on the paper, and
