@@ -22,11 +22,12 @@ live screen = Screen.from_name(router.fragment()) else :trick
 live own_puzzle = Puzzle.of(draft.current)
 live shown_puzzle = @own_puzzle else sample_puzzle
 
-// A handle that has left the screen never hears the pointer let go.
+// A handle or a slider that has left the screen never hears the pointer let go.
 task drop_on_leaving {
   restart on @screen
 
   dragging.cancel()
+  draft.abandon()
 }
 
 view Page() {

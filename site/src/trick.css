@@ -47,7 +47,7 @@ p { margin: 0; font-size: 1.05rem }
   .trick :global(.piece) { transition: transform 1.3s ease-in-out }
   .is-swapped :global(.piece-left .paper) { animation: lift-over 1.3s ease-in-out }
   .is-printed.has-moved :global(.piece-left .paper) { animation: lift-back 1.3s ease-in-out }
-  .has-moved h2 { animation: appear 0.4s 1.2s backwards }
+  .has-moved h2, .has-moved p { animation: appear 0.4s 1.2s backwards }
   .has-moved :global(.head-numbers span) { animation: appear 0.25s calc(1.2s + var(--order) * 70ms) backwards }
 }
 

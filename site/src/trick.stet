@@ -15,7 +15,7 @@ pub view Trick(puzzle: Puzzle) {
     <header>
       <div role="status">
         <h2 key={@swaps}>"{@count} children"</h2>
-        <p>{patter(@swaps, @arrangement)}</p>
+        <p key={@swaps}>{patter(@swaps, @arrangement)}</p>
       </div>
       <button class="swap" on.click={@swaps += 1}>
         <Icon name={icons.arrow_left_right}/>"Swap the top pieces"

@@ -4,10 +4,8 @@ import ../rules/cuts { Area, Column, column_width, picture_height }
 import ../rules/design { empty_column }
 import ./crayons { chalk }
 
-pub const wall_color: Literal = "#fbefd5"
-
 pub view Backdrop(area: Area) {
-  <rect x={area.x} width={area.width} height={picture_height} fill={wall_color}/>
+  <rect x={area.x} width={area.width} height={picture_height} fill="#fbefd5"/>
   <rect x={area.x} y="2250" width={area.width} height="650" fill="#d5e5d3"/>
   <rect x={area.x} y="2230" width={area.width} height="36" fill="#b5cdb6"/>
   <rect x={area.x} y="2880" width={area.width} height={picture_height - 2880} fill="#e3c08d"/>

@@ -25,8 +25,6 @@ pub table Part | top: Depth | bottom: Depth | usual_width: Int | taper: Int | cu
 pub fn Part.narrowest(self) -> Int { @usual_width - @taper }
 pub fn Part.widest(self) -> Int { @usual_width + @taper }
 
-pub fn Part.is_pair(self) -> Bool { self is :ears | :arms | :legs }
-
 pub fn Part.is_cut_at(self, depth: Depth) -> Bool { @top < depth < @bottom }
 
 // How much a part can lose from either end and still look whole. What's left is a flat haircut, a

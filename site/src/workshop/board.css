@@ -24,7 +24,7 @@ figcaption b { color: var(--pencil) }
   top: calc(100% + 3px);
   left: 50%;
   translate: -50%;
-  max-width: 100%;
+  max-width: 125%;
   padding-inline: 0.35em;
   overflow: hidden;
   border-radius: 1em;

@@ -33,7 +33,7 @@ pub view Fitting(design: Design, id: PupilId) {
       />
     }
     <button class="small" on.click={draft.change(it => place_pupil(edit it, id))}>
-      "Find a good height"
+      "Use the suggested height"
     </button>
   </div>
 }

@@ -35,6 +35,6 @@ test "the slider sets a height, and the hint finds one that works" {
   tab = open_tab("/#make")
   tab.type("Above the cut", "900")
   expect drawn_top(tab, ".board-printed", 4) == 700.0
-  tab.click("Find a good height")
+  tab.click("Use the suggested height")
   expect tab.value("Above the cut") == "260" and tab.count(css(".report li")) == 0
 }
