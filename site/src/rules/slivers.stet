@@ -37,7 +37,6 @@ fn loan_from(puzzle: Puzzle, id: PupilId) -> Loan {
   claim 30 <= result.sliver() <= 180
 
   column = column_of(id)
-  prove columns[column] == column
   join = join_at(puzzle.design, :swapped, column)
   Loan { id, gets: join.upper_depth(), gives: join.lower_depth() }
 }

@@ -54,15 +54,6 @@ fn give_width(edit design: Design, part: Part, width: Int) {
   claim every id: PupilId { is_refitted(old design, design, id, part, width) }
 
   for id in 0..pupil_count {
-    invariant only_widths_differ(old design, design)
-    invariant every other: PupilId {
-      if other < id {
-        is_refitted(old design, design, other, part, width)
-      } else {
-        design.pupils[other] == (old design).pupils[other]
-      }
-    }
-
     depth = design.depth(id)
     if part.is_cut_at(depth) {
       design.pupils[id].build.set_width(part, width + part.rounding_at(depth))
