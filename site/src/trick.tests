@@ -67,3 +67,18 @@ test "the outlines as drawn meet at the cut, to within a millimeter" {
     expect met.count(it => it == part) == 3
   }
 }
+
+// How many columns from the left the middle of Kit's head is on the screen.
+fn place_of_kit(tab: BrowserTab) -> F64 {
+  frame = tab.bounding_box(css(".picture"))
+  head = tab.bounding_box(css(".piece-right [data-column='11'] [data-part=head]"))
+  13.0 * (head.x + head.width / 2.0 - frame.x) / frame.width
+}
+
+test "Kit's top goes from the twelfth column to the box in the seventh" {
+  tab = open_tab("/")
+  tab.set_reduced_motion(true)
+  expect (place_of_kit(tab) - 11.5).abs() < 0.02
+  tab.click(swap)
+  expect (place_of_kit(tab) - 6.5).abs() < 0.02
+}

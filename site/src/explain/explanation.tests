@@ -38,3 +38,16 @@ test "the staircase's top slides by exactly one place" {
   tab.type("Slide the top along", "100")
   expect numbers(tab, ".tops", "transform") == [520.0, 0.0]
 }
+
+test "the staircase cuts Esme where the puzzle does" {
+  tab = open_tab("/#explain")
+  expect numbers(tab, ".tops > g:nth-of-type(3) svg", "viewBox") == [-260.0, -150.0, 520.0, 410.0]
+  expect numbers(tab, ".staircase > g:nth-of-type(4) svg", "viewBox")
+    == [-260.0, 260.0, 520.0, 1040.0]
+}
+
+test "closing Esme's gap lowers her hair by just her sliver" {
+  tab = open_tab("/#explain")
+  tab.click("Close the gaps")
+  expect numbers(tab, ".lending > g:nth-of-type(3) .kept:nth-of-type(2)", "style") == [120.0]
+}

@@ -86,3 +86,11 @@ test "the arrow keys move pupils and cuts" {
   expect numbers(tab, ".board-printed .piece-left svg", "viewBox") == [0.0, 0.0, 520.0, 1610.0]
   expect tab.attribute("Ada", "aria-valuetext") == "91 cm above the cut"
 }
+
+test "in the swapped picture, Ada's top and the short cut are marked eight columns along" {
+  tab = open_tab("/#make")
+  board = tab.bounding_box(css(".board-swapped .board"))
+  for mark in ["[data-upper='0']", ".board-swapped .short-cut"] {
+    expect (tab.bounding_box(css(mark)).x - board.x - board.width * 8.0 / 13.0).abs() < 1.0
+  }
+}

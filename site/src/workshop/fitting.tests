@@ -38,3 +38,11 @@ test "the slider sets a height, and the hint finds one that works" {
   tab.click("Use the suggested height")
   expect tab.value("Above the cut") == "260" and tab.count(css(".report li")) == 0
 }
+
+test "a slide is kept once it's over" {
+  tab = open_tab("/#make")
+  tab.type("Width of legs", "110")
+  tab.focus("Width of arms")
+  tab.reload()
+  expect tab.value("Width of legs") == "110"
+}
