@@ -10,6 +10,13 @@ fn nudge(tab: BrowserTab, handle: Str, key: Str, times: Int = 1) {
   for _ in 0..times { tab.press_in(handle, key) }
 }
 
+// Leaves this many centimeters of a pupil above the cut.
+fn put(tab: BrowserTab, pupil: Str, centimeters: Int) {
+  tab.focus(pupil)
+  tab.type("Above the cut", "{10 * centimeters}")
+  tab.focus(pupil)
+}
+
 test "a mismatch is found, ringed and hidden, and then the trick uses the new design" {
   tab = open_tab("/#make")
   expect tab.is_visible(finished) and tab.is_disabled("Match the widths")
@@ -79,4 +86,20 @@ test "a level row gains nobody, and the page can solve it for the maker's own cu
   expect tab.texts(css(".boards figcaption b")) == ["12 heads", "13 heads"]
   expect tab.is_visible(finished)
   expect numbers(tab, ".board-printed .piece-left svg", "width") == [3.0 * 520.0]
+}
+
+test "a child with no face isn't finished, even if the widths match, and isn't printed" {
+  tab = open_tab("/#make")
+  put(tab, "Esme", 23)
+  put(tab, "Lola", 41)
+
+  // Lola's chin is rounded by 72 mm there, so this leaves the 309 mm of the other heads.
+  tab.type("Width of head", "381")
+  tab.focus("Lola")
+  expect tab.count(css(".raw-edge")) == 0
+  expect tab.texts(css(".report h2")) == ["Not finished: 12 of 13 joins fit."]
+
+  tab.click("Print")
+  expect tab.has_text(css("main"), sample_notice)
+  expect drawn_top(tab, "#cut-out", 4) == 1340.0 and drawn_top(tab, "#cut-out", 12) == 1220.0
 }
