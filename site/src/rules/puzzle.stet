@@ -18,6 +18,8 @@ pub type Puzzle { pub readonly design: Design }
       every part: Part { is_neat(@design, arrangement, id, part) }
     }
   }
+  claim every id: PupilId { has_face(@design, :printed, column_of(id)) }
+  claim every column: Column { has_face(@design, :swapped, column) }
 
 pub fn Puzzle.of(take design: Design) -> Puzzle? {
   claim (result is not none) == is_finished(design)
@@ -42,8 +44,36 @@ pub proof fn short_cut_misses_everyone(build: Build, part: Part, depth: Depth) {
   claim -column_width < span.left and span.right < column_width
 }
 
-// The rest is the brief's rule about joins. It's stated by where things lie on the paper, and
-// doesn't use the code that finds faults.
+// The rest are the rules about faces and joins. They're stated by where things lie on the paper,
+// and don't use the code that finds faults.
+
+// The child in this column has at least a centimeter of eyes, and a centimeter of mouth.
+spec fn has_face(design: Design, arrangement: Arrangement, column: Column) -> Bool {
+  eyes = length_shown(design, arrangement, column, 230, 280)
+  mouth = length_shown(design, arrangement, column, 350, 410)
+  eyes >= 10 and mouth >= 10
+}
+
+// How much a column shows of what's drawn between two depths, on its top piece and on the base.
+spec fn length_shown(
+  design: Design,
+  arrangement: Arrangement,
+  column: Column,
+  from: Depth,
+  to: Depth,
+) -> Int {
+  above = match pupil_in(design.cuts.column_over(column, arrangement)) {
+    some(id) => design.cuts.level - (design.pupils[id].top + from)
+    none => 0
+  }
+
+  below = match pupil_in(column) {
+    some(id) => design.pupils[id].top + to - design.cuts.level
+    none => 0
+  }
+
+  above.clamp(0, to - from) + below.clamp(0, to - from)
+}
 
 // If the cut goes through this part, each side meets a partner or is within 8 cm of being whole.
 spec fn is_neat(design: Design, arrangement: Arrangement, id: PupilId, part: Part) -> Bool {
