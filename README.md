@@ -25,8 +25,15 @@ It's written in Stet, whose pages are experimental, and it has only been tried i
    naturally at the cut. A pupil is 130 cm tall. Widths have to match to the millimeter, and a part
    ends naturally if it has lost no more than 8 cm, like a flat haircut or a hem. An ear never does.
 
-The page adds a rule of its own: in a finished design, each of the thirteen children is from 3 to 18 cm
-shorter than a printed one. So everyone lends something, and nobody loses a whole face.
+The page adds two rules of its own. In a finished design, each of the thirteen children:
+
+- is from 3 to 18 cm shorter than a printed one, so everyone lends something.
+- keeps at least 1 cm of the eyes and at least 1 cm of the mouth, adding together what's above the cut
+  and what's below. Measured down from the top of the head, the eyes run from 23 to 28 cm and the mouth
+  from 35 to 41 cm, whichever face is chosen. Eyebrows and glasses don't count.
+
+A join that doesn't fit gets one piece of advice. The sliver comes first, then a part that nothing
+meets, then missing eyes or a missing mouth, and widths last.
 
 A draft in the workshop can have bad joins and any head count, and says so. Until it's finished, the
 other three screens show the sample class in its place. A color that changes at the cut gets a
@@ -41,6 +48,8 @@ These are about the model in site/src/rules, for every design.
 - In both arrangements of a finished design, each side of each cut part either lines up at both edges
   with the same part across the cut, or ends naturally. The short cut never touches a body part
   (puzzle.stet).
+- In both arrangements of a finished design, every child has at least 1 cm of the eyes and 1 cm of the
+  mouth, at the depths given above (puzzle.stet).
 - After "Match the widths", no part meets its like at a different width. Nothing has changed but the
   widths of parts that are cut (widths.stet).
 - In a finished design, twelve different pupils each lend from 3 to 18 cm, and their slivers stack up

@@ -50,6 +50,12 @@ pub fn Part.rounding_at(self, depth: Depth) -> Int {
   2 * @taper * (1000 - across) / 1000
 }
 
+// The depths between which the eyes and the mouth are drawn, whichever face is chosen.
+pub table Feature | top: Depth | bottom: Depth {
+  eyes            | 230        | 280
+  mouth           | 350        | 410
+}
+
 // How wide each of a pupil's parts is at its widest, in the order of Part.
 pub data Build is Json { widths: [Int; 5] }
   where every part in Part.all { part.narrowest() <= widths[Int(part)] <= part.widest() }

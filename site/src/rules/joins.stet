@@ -1,11 +1,14 @@
 // A join is what meets at the long cut in one column. This finds what's wrong with one.
-import ./body { Build, Depth, Part, pupil_height }
+import ./body { Build, Depth, Feature, Part, pupil_height }
 import ./cuts { Arrangement, Column, columns }
 import ./design { Design, PupilId, pupil_in }
 
 // Every child has to lend something, and nobody can lose so much that it shows.
 pub const thinnest_sliver = 30
 pub const thickest_sliver = 180
+
+// Every child has to keep this much of the eyes, and this much of the mouth.
+const thinnest_feature = 10
 
 // What one side of the cut has of a pupil.
 pub data Half { id: PupilId, depth: Depth, build: Build }
@@ -19,6 +22,7 @@ pub type Fault =
   | too_thick(sliver: Int)
   | nothing_below(Part)
   | nothing_above(Part)
+  | missing(List<Feature>)
   | mismatch(part: Part, upper_width: Int, lower_width: Int)
 
 fn half_in(design: Design, column: Column) -> Half? {
@@ -63,16 +67,25 @@ fn Join.sliver_fault(self) -> Fault? {
   none
 }
 
+fn Join.keeps(self, feature: Feature) -> Bool {
+  above = @upper_depth().clamp(feature.top, feature.bottom) - feature.top
+  below = feature.bottom - @lower_depth().clamp(feature.top, feature.bottom)
+  above + below >= thinnest_feature
+}
+
 // The first thing to put right at a join of the swapped picture. Widths come last, since moving a
 // pupil changes them.
 pub fn Join.fault(self) -> Fault? {
   claim (result is none)
     == (thinnest_sliver <= @sliver() <= thickest_sliver
-      and every part: Part { @part_fault(part) is none })
+      and every part: Part { @part_fault(part) is none }
+      and every feature: Feature { @keeps(feature) })
 
   if @sliver_fault() is some(fault) { return fault }
   faults = Part.all.filter_map(part => @part_fault(part))
   if faults.first_where(fault => fault is not :mismatch(..)) is some(fault) { return fault }
+  missing = Feature.all.filter(feature => not @keeps(feature))
+  if not missing.is_empty() { return :missing(missing) }
   faults.first()
 }
 

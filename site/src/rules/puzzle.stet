@@ -34,6 +34,10 @@ pub fn Puzzle.of(take design: Design) -> Puzzle? {
     finished_is_neat(design, arrangement, id, part)
   }
 
+  prove every column: Column { has_face(design, :swapped, column) } by {
+    finished_has_face(design, column)
+  }
+
   Puzzle { design }
 }
 
@@ -73,6 +77,13 @@ spec fn length_shown(
   }
 
   above.clamp(0, to - from) + below.clamp(0, to - from)
+}
+
+proof fn finished_has_face(design: Design, column: Column) {
+  require is_finished(design)
+  claim has_face(design, :swapped, column)
+
+  prove columns[column] == column
 }
 
 // If the cut goes through this part, each side meets a partner or is within 8 cm of being whole.

@@ -46,6 +46,10 @@ fn advice_for(fault: Fault, upper: Text?, lower: Text?) -> Text {
     :nothing_above(:ears) => "Half of each ear is left. Move {lower else "them"} a little."
     :nothing_below(part) => "Nothing meets the {part.name} above the cut. {thin}"
     :nothing_above(part) => "Nothing meets the {part.name} below the cut. {thin}"
+    :missing(features) => {
+      names = features.map(feature => "the {feature.name}").join(" and ")
+      "This child is missing {names}. {thin}"
+    }
     :mismatch(part, above, below) =>
       "At the {part.name}, {centimeters(above)} meets {centimeters(below)}."
   }
