@@ -50,6 +50,8 @@ These are about the model in site/src/rules, for every design.
   (puzzle.stet).
 - In both arrangements of a finished design, every child has at least 1 cm of the eyes and 1 cm of the
   mouth, at the depths given above (puzzle.stet).
+- That much of a face is always enough: such a design is finished if its slivers are from 3 to 18 cm
+  and the page finds no fault with a cut part (puzzle.stet).
 - After "Match the widths", no part meets its like at a different width. Nothing has changed but the
   widths of parts that are cut (widths.stet).
 - In a finished design, twelve different pupils each lend from 3 to 18 cm, and their slivers stack up

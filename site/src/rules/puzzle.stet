@@ -41,6 +41,18 @@ pub fn Puzzle.of(take design: Design) -> Puzzle? {
   Puzzle { design }
 }
 
+// A centimeter of eyes and of mouth is always enough, if the slivers and the cut parts are right.
+pub proof fn a_face_is_enough(design: Design) {
+  require every column: Column {
+    join = join_at(design, :swapped, column)
+    has_face(design, :swapped, column)
+      and 30 <= join.sliver() <= 180
+      and every part: Part { join.part_fault(part) is none }
+  }
+
+  claim is_finished(design)
+}
+
 // Only the long cut can go through anyone. However wide a part is made, it stays inside its column,
 // and the short cut runs between columns. A span is in half millimeters, from the column's middle.
 pub proof fn short_cut_misses_everyone(build: Build, part: Part, depth: Depth) {
