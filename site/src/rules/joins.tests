@@ -31,6 +31,18 @@ test "half an ear is reported before a width" {
   expect join_of(300, 400).fault() == :nothing_below(:ears)
 }
 
+test "the eyes above and below the cut have to add up to a centimeter" {
+  expect join_of(234, 274).fault() is none
+  expect join_of(234, 275).fault() == :missing([:eyes])
+}
+
+test "any other fault of height is reported before a missing face" {
+  expect join_of(220, 410).fault() == :too_thick(190)
+  expect join_of(230, 300).fault() == :nothing_above(:ears)
+  expect join_of(300, 410).fault() == :nothing_below(:ears)
+  expect join_of(270, 440).fault() == :nothing_below(:head)
+}
+
 test "only a little hair or a sole can be left at the empty column" {
   expect Join { upper: none, lower: half(80) }.fault() is none
   expect Join { upper: none, lower: half(90) }.fault() == :nothing_above(:head)

@@ -28,3 +28,11 @@ test "so can any muddle of heights and widths" (
   expect is_finished(solved(design))
   expect solved(solved(design)) == solved(design)
 }
+
+test "so can a design with a missing face, wherever the short cut is" {
+  var design = solved(class_in_a_row)
+  design.move_pupil(4, 1600 - 230)
+  design.move_pupil(11, 1600 - 410)
+  design.cuts.split = each(1..=12)
+  expect not is_finished(design) and is_finished(solved(design))
+}

@@ -5,6 +5,10 @@ with test_tabs
 
 const finished = "Finished! Every join fits."
 const sample_notice = "Your design isn't finished, so this is the sample class."
+const no_eyes = "Esme on Lola. This child is missing the eyes. Raise Esme, or lower Lola."
+
+// The sample class with Esme at 23 cm, as an earlier version of the page saved it.
+const saved_with_no_eyes: Str = embed "no_eyes.json"
 
 fn nudge(tab: BrowserTab, handle: Str, key: Str, times: Int = 1) {
   for _ in 0..times { tab.press_in(handle, key) }
@@ -102,4 +106,71 @@ test "a child with no face isn't finished, even if the widths match, and isn't p
   tab.click("Print")
   expect tab.has_text(css("main"), sample_notice)
   expect drawn_top(tab, "#cut-out", 4) == 1340.0 and drawn_top(tab, "#cut-out", 12) == 1220.0
+}
+
+test "a missing face is ringed and listed as a fault of height, ahead of a mismatch" {
+  tab = open_tab("/#make")
+  put(tab, "Esme", 23)
+  put(tab, "Lola", 41)
+  expect tab.is_visible("Not finished: 12 of 13 joins fit.")
+  expect tab.texts(css(".report li"))
+    == ["Esme on Lola. This child is missing the eyes and the mouth. Raise Esme, or lower Lola."]
+  expect tab.attribute(css(".fault-ring"), "data-column") == "12"
+  expect tab.count(css(".is-width")) == 0 and tab.is_disabled("Match the widths")
+}
+
+test "the mouth is missing until its last centimeter is below the cut" {
+  tab = open_tab("/#make")
+  for height in [42, 41] {
+    put(tab, "Lola", height)
+    expect tab.texts(css(".report li"))
+      == ["Esme on Lola. This child is missing the mouth. Raise Esme, or lower Lola."]
+  }
+
+  put(tab, "Lola", 40)
+  expect tab.texts(css(".report li")) == ["Esme on Lola. At the head, 30.9 cm meets 28.8 cm."]
+  expect tab.count(css(".fault-ring.is-width")) == 1
+  tab.click("Match the widths")
+  expect tab.is_visible(finished)
+}
+
+test "the first centimeter of a mouth is enough too" {
+  tab = open_tab("/#make")
+  put(tab, "Lola", 36)
+  tab.click("Match the widths")
+  expect tab.is_visible(finished)
+}
+
+test "the eyes are missing until their first centimeter is above the cut, but the head counts" {
+  tab = open_tab("/#make")
+  put(tab, "Esme", 23)
+  expect tab.texts(css(".report li")) == [no_eyes]
+  expect tab.texts(css(".boards figcaption b")) == ["12 heads", "13 heads"]
+  put(tab, "Esme", 24)
+  expect tab.is_visible(finished)
+}
+
+test "a pupil can't hand on the whole of their eyes" {
+  tab = open_tab("/#make")
+  put(tab, "Esme", 28)
+  expect tab.texts(css(".report li"))
+    == ["Ivo on Esme. This child is missing the eyes. Raise Ivo, or lower Esme."]
+  put(tab, "Esme", 27)
+  expect tab.is_visible(finished)
+}
+
+test "a design that was saved with a child who has no eyes opens unchanged, as a draft" {
+  saved = saved_with_no_eyes.replace("\n", "")
+  tab = open_tab("/#make")
+  tab.store(:local, "extra-pupil", saved)
+  tab.reload()
+  expect tab.is_visible("Not finished: 12 of 13 joins fit.")
+  expect tab.texts(css(".report li")) == [no_eyes]
+  expect tab.texts(css(".boards figcaption b")) == ["12 heads", "13 heads"]
+
+  // Undoing a change makes the page write out all that it had opened.
+  put(tab, "Esme", 24)
+  expect tab.stored(:local, "extra-pupil") != saved
+  tab.click("Undo")
+  expect tab.stored(:local, "extra-pupil") == saved
 }
