@@ -62,7 +62,8 @@ These are about the model in site/src/rules, for every design.
 - That finished designs exist, and that "Solve it for me" finds one for any cuts.
 - The shapes of the parts, and what counts as a head. The proofs take those as given.
 - That the drawing follows the model. Tests read the sample's SVG back, and check that a swap only
-  slides the pieces, and that the drawn outlines meet to within a millimeter.
+  slides the pieces, and that the drawn outlines meet to within a millimeter. They also check that
+  each of the five faces has its eyes and its mouth at the depths that the rules give.
 - The advice, the matching of colors, and the figures in the explanation.
 - Dragging, touch, keys, undo, saving and the printed sheets. That those take one page each, on A4 and
   on Letter, was checked by hand.

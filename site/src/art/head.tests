@@ -1,0 +1,45 @@
+import test_tabs { BrowserTab, open_tab }
+import ../reading { numbers }
+import ../rules/body { Feature }
+
+with test_tabs
+
+const esme = ".board-printed .piece-base [data-column='4']"
+
+// The depths between which an eye is drawn. It comes straight after its rosy cheek.
+fn drawn_eye(tab: BrowserTab, face: Face, side: Int) -> (F64, F64) {
+  eye = "{esme} [transform='scale({side} 1)'] > ellipse[opacity] + *"
+  if face == :wink and side == 1 {
+    [_, top, _, first, _, second] = numbers(tab, eye, "d") else panic("a wink is two lines")
+
+    // The pen is 9 mm wide, and has a round end.
+    return (top - 4.5, top + first + second + 4.5)
+  }
+
+  (middle, radius) = (numbers(tab, eye, "cy")[0], numbers(tab, eye, "ry")[0])
+  (middle - radius, middle + radius)
+}
+
+fn drawn_mouth(tab: BrowserTab) -> (F64, F64) {
+  path = numbers(tab, "{esme} [fill='#7c2528']", "d")
+  [_, top, _, _, _, _, height, ..] = path else panic("a mouth is a line and two curves")
+  (top, top + height)
+}
+
+// How much of a feature's stretch of the head has none of its ink.
+fn left_blank(feature: Feature, drawn: (F64, F64)) -> F64 {
+  max(drawn.0 - F64(feature.top), 0.0) + max(F64(feature.bottom) - drawn.1, 0.0)
+}
+
+test "every face has its eyes and its mouth drawn where the rules take them to be" {
+  tab = open_tab("/#make")
+  tab.click("Name and dress")
+  for face in Face.all {
+    tab.type("Face", face.label)
+    expect left_blank(:mouth, drawn_mouth(tab)) == 0.0
+    expect left_blank(:eyes, drawn_eye(tab, face, -1)) == 0.0
+
+    // A winking eye is a little shorter, but any centimeter of the eyes has some of it.
+    expect left_blank(:eyes, drawn_eye(tab, face, 1)) == if face == :wink { 5.0 } else { 0.0 }
+  }
+}
