@@ -3,6 +3,7 @@ import ./body { Build, Depth, Part }
 import ./cuts { Arrangement, Column, column_width, columns }
 import ./design { Design, PupilId, column_of, pupil_in }
 import ./joins { head_count, join_at }
+import ./paper { has_face, is_cut, is_neat, meet }
 
 // Only the swapped picture has to be looked at, since the printed one is drawn in one go.
 pub fn is_finished(design: Design) -> Bool {
@@ -60,76 +61,11 @@ pub proof fn short_cut_misses_everyone(build: Build, part: Part, depth: Depth) {
   claim -column_width < span.left and span.right < column_width
 }
 
-// The rest are the rules about faces and joins. They're stated by where things lie on the paper,
-// and don't use the code that finds faults.
-
-// The child in this column has at least a centimeter of eyes, and a centimeter of mouth.
-spec fn has_face(design: Design, arrangement: Arrangement, column: Column) -> Bool {
-  eyes = length_shown(design, arrangement, column, 230, 280)
-  mouth = length_shown(design, arrangement, column, 350, 410)
-  eyes >= 10 and mouth >= 10
-}
-
-// How much a column shows of what's drawn between two depths, on its top piece and on the base.
-spec fn length_shown(
-  design: Design,
-  arrangement: Arrangement,
-  column: Column,
-  from: Depth,
-  to: Depth,
-) -> Int {
-  above = match pupil_in(design.cuts.column_over(column, arrangement)) {
-    some(id) => design.cuts.level - (design.pupils[id].top + from)
-    none => 0
-  }
-
-  below = match pupil_in(column) {
-    some(id) => design.pupils[id].top + to - design.cuts.level
-    none => 0
-  }
-
-  above.clamp(0, to - from) + below.clamp(0, to - from)
-}
-
 proof fn finished_has_face(design: Design, column: Column) {
   require is_finished(design)
   claim has_face(design, :swapped, column)
 
   prove columns[column] == column
-}
-
-// If the cut goes through this part, each side meets a partner or is within 8 cm of being whole.
-spec fn is_neat(design: Design, arrangement: Arrangement, id: PupilId, part: Part) -> Bool {
-  above = design.cuts.level - (design.pupils[id].top + part.top)
-  below = design.pupils[id].top + part.bottom - design.cuts.level
-  ends_naturally = part != :ears and below <= 80
-  starts_naturally = part != :ears and above <= 80
-  meets_below = any other: PupilId { meet(design, arrangement, part, id, other) }
-  meets_above = any other: PupilId { meet(design, arrangement, part, other, id) }
-
-  not is_cut(design, id, part)
-    or ((meets_below or ends_naturally) and (meets_above or starts_naturally))
-}
-
-spec fn is_cut(design: Design, id: PupilId, part: Part) -> Bool {
-  design.pupils[id].top + part.top < design.cuts.level < design.pupils[id].top + part.bottom
-}
-
-// The top of one pupil has been slid over the other, and both edges of the part line up.
-spec fn meet(
-  design: Design,
-  arrangement: Arrangement,
-  part: Part,
-  upper: PupilId,
-  lower: PupilId,
-) -> Bool {
-  shift = design.cuts.shift(design.cuts.top_piece(column_of(upper)), arrangement)
-
-  column_of(upper) * column_width + shift == column_of(lower) * column_width
-    and is_cut(design, upper, part)
-    and is_cut(design, lower, part)
-    and design.pupils[upper].build.span_at(part, design.depth(upper))
-      == design.pupils[lower].build.span_at(part, design.depth(lower))
 }
 
 proof fn finished_is_neat(design: Design, arrangement: Arrangement, id: PupilId, part: Part) {

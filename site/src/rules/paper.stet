@@ -1,0 +1,67 @@
+// The rules in README.md, stated by where things lie on the paper. Only claims use these. They
+// mustn't call the code in joins.stet, which is what they're there to check.
+import ./body { Depth, Part }
+import ./cuts { Arrangement, Column, column_width }
+import ./design { Design, PupilId, column_of, pupil_in }
+
+// The child in this column has at least a centimeter of eyes, and a centimeter of mouth.
+pub spec fn has_face(design: Design, arrangement: Arrangement, column: Column) -> Bool {
+  eyes = length_shown(design, arrangement, column, 230, 280)
+  mouth = length_shown(design, arrangement, column, 350, 410)
+  eyes >= 10 and mouth >= 10
+}
+
+// How much a column shows of what's drawn between two depths, on its top piece and on the base.
+spec fn length_shown(
+  design: Design,
+  arrangement: Arrangement,
+  column: Column,
+  from: Depth,
+  to: Depth,
+) -> Int {
+  above = match pupil_in(design.cuts.column_over(column, arrangement)) {
+    some(id) => design.cuts.level - (design.pupils[id].top + from)
+    none => 0
+  }
+
+  below = match pupil_in(column) {
+    some(id) => design.pupils[id].top + to - design.cuts.level
+    none => 0
+  }
+
+  above.clamp(0, to - from) + below.clamp(0, to - from)
+}
+
+// If the cut goes through this part, each side meets a partner or is within 8 cm of being whole.
+pub spec fn is_neat(design: Design, arrangement: Arrangement, id: PupilId, part: Part) -> Bool {
+  above = design.cuts.level - (design.pupils[id].top + part.top)
+  below = design.pupils[id].top + part.bottom - design.cuts.level
+  ends_naturally = part != :ears and below <= 80
+  starts_naturally = part != :ears and above <= 80
+  meets_below = any other: PupilId { meet(design, arrangement, part, id, other) }
+  meets_above = any other: PupilId { meet(design, arrangement, part, other, id) }
+
+  not is_cut(design, id, part)
+    or ((meets_below or ends_naturally) and (meets_above or starts_naturally))
+}
+
+pub spec fn is_cut(design: Design, id: PupilId, part: Part) -> Bool {
+  design.pupils[id].top + part.top < design.cuts.level < design.pupils[id].top + part.bottom
+}
+
+// The top of one pupil has been slid over the other, and both edges of the part line up.
+pub spec fn meet(
+  design: Design,
+  arrangement: Arrangement,
+  part: Part,
+  upper: PupilId,
+  lower: PupilId,
+) -> Bool {
+  shift = design.cuts.shift(design.cuts.top_piece(column_of(upper)), arrangement)
+
+  column_of(upper) * column_width + shift == column_of(lower) * column_width
+    and is_cut(design, upper, part)
+    and is_cut(design, lower, part)
+    and design.pupils[upper].build.span_at(part, design.depth(upper))
+      == design.pupils[lower].build.span_at(part, design.depth(lower))
+}
