@@ -4,6 +4,22 @@ import ./body { Depth, Part }
 import ./cuts { Arrangement, Column, column_width }
 import ./design { Design, PupilId, column_of, pupil_in }
 
+// All that README.md asks of a finished design.
+pub spec fn keeps_the_rules(design: Design) -> Bool {
+  parts_are_neat = every id: PupilId {
+    every part: Part { is_neat(design, :swapped, id, part) }
+  }
+
+  parts_are_neat and every column: Column {
+    is_a_little_shorter(design, column) and has_face(design, :swapped, column)
+  }
+}
+
+// After the swap, the child in this column is from 3 to 18 cm shorter than a printed one.
+pub spec fn is_a_little_shorter(design: Design, column: Column) -> Bool {
+  30 <= 1300 - length_shown(design, :swapped, column, 0, 1300) <= 180
+}
+
 // The child in this column has at least a centimeter of eyes, and a centimeter of mouth.
 pub spec fn has_face(design: Design, arrangement: Arrangement, column: Column) -> Bool {
   eyes = length_shown(design, arrangement, column, 230, 280)
@@ -12,7 +28,7 @@ pub spec fn has_face(design: Design, arrangement: Arrangement, column: Column) -
 }
 
 // How much a column shows of what's drawn between two depths, on its top piece and on the base.
-spec fn length_shown(
+pub spec fn length_shown(
   design: Design,
   arrangement: Arrangement,
   column: Column,
@@ -34,15 +50,34 @@ spec fn length_shown(
 
 // If the cut goes through this part, each side meets a partner or is within 8 cm of being whole.
 pub spec fn is_neat(design: Design, arrangement: Arrangement, id: PupilId, part: Part) -> Bool {
-  above = design.cuts.level - (design.pupils[id].top + part.top)
+  upper_side_is_neat(design, arrangement, id, part)
+    and lower_side_is_neat(design, arrangement, id, part)
+}
+
+pub spec fn upper_side_is_neat(
+  design: Design,
+  arrangement: Arrangement,
+  id: PupilId,
+  part: Part,
+) -> Bool {
   below = design.pupils[id].top + part.bottom - design.cuts.level
   ends_naturally = part != :ears and below <= 80
-  starts_naturally = part != :ears and above <= 80
-  meets_below = any other: PupilId { meet(design, arrangement, part, id, other) }
-  meets_above = any other: PupilId { meet(design, arrangement, part, other, id) }
+  has_partner = any other: PupilId { meet(design, arrangement, part, id, other) }
 
-  not is_cut(design, id, part)
-    or ((meets_below or ends_naturally) and (meets_above or starts_naturally))
+  not is_cut(design, id, part) or has_partner or ends_naturally
+}
+
+pub spec fn lower_side_is_neat(
+  design: Design,
+  arrangement: Arrangement,
+  id: PupilId,
+  part: Part,
+) -> Bool {
+  above = design.cuts.level - (design.pupils[id].top + part.top)
+  starts_naturally = part != :ears and above <= 80
+  has_partner = any other: PupilId { meet(design, arrangement, part, other, id) }
+
+  not is_cut(design, id, part) or has_partner or starts_naturally
 }
 
 pub spec fn is_cut(design: Design, id: PupilId, part: Part) -> Bool {

@@ -3,7 +3,10 @@ import ./body { Build, Depth, Part }
 import ./cuts { Arrangement, Column, column_width, columns }
 import ./design { Design, PupilId, column_of, pupil_in }
 import ./joins { head_count, join_at }
-import ./paper { has_face, is_cut, is_neat, meet }
+import ./paper {
+  has_face, is_a_little_shorter, is_cut, is_neat, keeps_the_rules, length_shown, lower_side_is_neat,
+  meet, upper_side_is_neat,
+}
 
 // Only the swapped picture has to be looked at, since the printed one is drawn in one go.
 pub fn is_finished(design: Design) -> Bool {
@@ -40,6 +43,48 @@ pub fn Puzzle.of(take design: Design) -> Puzzle? {
   }
 
   Puzzle { design }
+}
+
+// The page accepts every design that keeps the rules on paper, and no other.
+pub proof fn finished_means_keeping_the_rules(design: Design) {
+  claim is_finished(design) == keeps_the_rules(design)
+
+  if is_finished(design) {
+    prove every id: PupilId {
+      every part: Part { is_neat(design, :swapped, id, part) }
+    } by {
+      finished_is_neat(design, :swapped, id, part)
+    }
+
+    prove every column: Column {
+      is_a_little_shorter(design, column) and has_face(design, :swapped, column)
+    } by {
+      finished_has_face(design, column)
+    }
+  }
+
+  if keeps_the_rules(design) {
+    prove every column: Column {
+      every part: Part { join_at(design, :swapped, column).part_fault(part) is none }
+    } by {
+      neat_part_has_no_fault(design, column, part)
+    }
+
+    a_face_is_enough(design)
+  }
+}
+
+// Even in a draft, no fault is found with a part whose sides meet or end naturally on the paper.
+// The exception is a child who has grown, and so is refused anyway: a chin that sits on top of a
+// second head is taken for a mismatch, though both look whole.
+pub proof fn neat_part_has_no_fault(design: Design, column: Column, part: Part) {
+  require length_shown(design, :swapped, column, 0, 1300) <= 1300
+  require if pupil_in(design.cuts.column_over(column, :swapped)) is some(upper) {
+    upper_side_is_neat(design, :swapped, upper, part)
+  }
+
+  require if pupil_in(column) is some(lower) { lower_side_is_neat(design, :swapped, lower, part) }
+  claim join_at(design, :swapped, column).part_fault(part) is none
 }
 
 // A centimeter of eyes and of mouth is always enough, if the slivers and the cut parts are right.
