@@ -1,10 +1,10 @@
 import ./rules/cuts { Arrangement, columns }
 import ./rules/design { Design }
-import ./rules/joins { join_at }
+import ./rules/joins { heads_in }
 
 // A row to go under a picture, which counts off its heads from left to right.
 pub view HeadNumbers(design: Design, arrangement: Arrangement) {
-  heads = columns.map(column => join_at(design, arrangement, column).heads())
+  heads = columns.map(column => heads_in(design, arrangement, column))
 
   <div class="head-numbers" aria-hidden="true">
     for column in columns {

@@ -2,6 +2,7 @@
 import ./body { Build, Depth, Feature, Part, pupil_height }
 import ./cuts { Arrangement, Column, columns }
 import ./design { Design, PupilId, pupil_in }
+import ./paper { heads_shown }
 
 // Every child has to lend something, and nobody can lose so much that it shows.
 pub const thinnest_sliver = 30
@@ -91,12 +92,20 @@ pub fn Join.fault(self) -> Fault? {
 
 // A head counts when more than half of it is there. A tuft of hair on a pair of legs has none, and
 // one face stacked on another has two.
-pub fn Join.heads(self) -> Int {
+fn Join.heads(self) -> Int {
   whole = Part.head.bottom
   length = min(@upper_depth(), whole) + max(whole - @lower_depth(), 0)
   if 2 * length > 3 * whole { 2 } else if 2 * length > whole { 1 } else { 0 }
 }
 
 pub fn head_count(design: Design, arrangement: Arrangement) -> Int {
-  columns.sum(column => join_at(design, arrangement, column).heads())
+  claim result == columns.sum(column => heads_shown(design, arrangement, column))
+
+  columns.sum(column => heads_in(design, arrangement, column))
+}
+
+pub fn heads_in(design: Design, arrangement: Arrangement, column: Column) -> Int {
+  claim result == heads_shown(design, arrangement, column)
+
+  join_at(design, arrangement, column).heads()
 }

@@ -20,6 +20,21 @@ pub spec fn is_a_little_shorter(design: Design, column: Column) -> Bool {
   30 <= 1300 - length_shown(design, :swapped, column, 0, 1300) <= 180
 }
 
+// A head is the top 44 cm of a pupil. A column's pieces of head are laid end to end, and every 44
+// cm of them is a head. What's left over counts as one more if it's more than half a head.
+pub spec fn heads_shown(design: Design, arrangement: Arrangement, column: Column) -> Int {
+  length = length_shown(design, arrangement, column, 0, 440)
+  length / 440 + if length % 440 > 220 { 1 } else { 0 }
+}
+
+// The column has more than half of a head, of a sweater and of a pair of legs, and no more than one
+// of each. So what's counted there is a child, and not a spare head.
+pub spec fn shows_one_child(design: Design, arrangement: Arrangement, column: Column) -> Bool {
+  220 < length_shown(design, arrangement, column, 0, 440) <= 440
+    and 220 < length_shown(design, arrangement, column, 440, 880) <= 440
+    and 210 < length_shown(design, arrangement, column, 880, 1300) <= 420
+}
+
 // The child in this column has at least a centimeter of eyes, and a centimeter of mouth.
 pub spec fn has_face(design: Design, arrangement: Arrangement, column: Column) -> Bool {
   eyes = length_shown(design, arrangement, column, 230, 280)

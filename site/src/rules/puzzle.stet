@@ -1,11 +1,11 @@
 // What it takes for a design to be finished.
 import ./body { Build, Depth, Part }
 import ./cuts { Arrangement, Column, column_width, columns }
-import ./design { Design, PupilId, column_of, pupil_in }
+import ./design { Design, PupilId, column_of, empty_column, pupil_in }
 import ./joins { head_count, join_at }
 import ./paper {
-  has_face, is_a_little_shorter, is_cut, is_neat, keeps_the_rules, length_shown, lower_side_is_neat,
-  meet, upper_side_is_neat,
+  has_face, heads_shown, is_a_little_shorter, is_cut, is_neat, keeps_the_rules, length_shown,
+  lower_side_is_neat, meet, shows_one_child, upper_side_is_neat,
 }
 
 // Only the swapped picture has to be looked at, since the printed one is drawn in one go.
@@ -43,6 +43,19 @@ pub fn Puzzle.of(take design: Design) -> Puzzle? {
   }
 
   Puzzle { design }
+}
+
+// The trick, without the page's own count. As printed, twelve columns have a child each and the
+// other has nothing of anyone. After the swap, all thirteen have a child.
+pub proof fn a_child_appears(puzzle: Puzzle, arrangement: Arrangement, column: Column) {
+  spec design = puzzle.design
+  claim if arrangement == :printed and column == empty_column {
+    length_shown(design, arrangement, column, 0, 1300) == 0
+  } else {
+    shows_one_child(design, arrangement, column) and heads_shown(design, arrangement, column) == 1
+  }
+
+  prove columns[column] == column
 }
 
 // The page accepts every design that keeps the rules on paper, and no other.
