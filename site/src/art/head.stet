@@ -22,8 +22,8 @@ pub view Head(build: Build, look: Look) {
   <polygon data-part="head" points={outline(build, :head)} fill="none"/>
 }
 
-// Whatever sticks up from the head. It stays above the thinnest sliver, so a finished design never
-// cuts it.
+// Whatever sticks up from the head. It has to stay from 15 cm above the top of the head to 3 cm
+// below, which is the room that scissors_miss_every_topknot proves. head.tests measures it.
 view Topknot(look: Look) {
   <g fill={color_of(look, :hair)}>
     match look.hairdo {

@@ -1,6 +1,7 @@
-import test_tabs { BrowserTab, open_tab }
+import test_tabs { BoundingBox, BrowserTab, css, open_tab }
 import ../reading { numbers }
 import ../rules/body { Feature }
+import ../rules/look { Hairdo }
 
 with test_tabs
 
@@ -41,5 +42,36 @@ test "every face has its eyes and its mouth drawn where the rules take them to b
 
     // A winking eye is a little shorter, but any centimeter of the eyes has some of it.
     expect left_blank(:eyes, drawn_eye(tab, face, 1)) == if face == :wink { 5.0 } else { 0.0 }
+  }
+}
+
+// Where the browser puts shapes of the portrait, in millimeters from the middle of the top of the
+// head. The boxes leave out the thickness of the pen.
+fn drawn_boxes(tab: BrowserTab, shapes: Str) -> List<BoundingBox> {
+  head = tab.bounding_box(css(".portrait [data-part=head]"))
+  scale = 440.0 / head.height
+  tab.bounding_boxes(css(".portrait > g {shapes}")).map(box => BoundingBox {
+    x: (box.x - head.x - head.width / 2.0) * scale,
+    y: (box.y - head.y) * scale,
+    width: box.width * scale,
+    height: box.height * scale,
+  })
+}
+
+test "whatever sticks up from a head stays where the scissors are proved not to go" {
+  tab = open_tab("/#make")
+  tab.click("Name and dress")
+  half_pen = numbers(tab, ".portrait > g", "stroke-width")[0] / 2.0
+  for hairdo in Hairdo.all {
+    tab.type("Hairdo", hairdo.label)
+    topknot = drawn_boxes(tab, ":not(g)").filter(box => box.y < -1.0)
+    expect not topknot.is_empty()
+    for box in topknot {
+      expect box.y - half_pen > -150.0 and box.y + box.height + half_pen < 30.0
+      expect box.x - half_pen > -260.0 and box.x + box.width + half_pen < 260.0
+    }
+
+    // Nothing up there has a pen of its own.
+    expect drawn_boxes(tab, "[stroke-width]").all(box => box.y > 30.0)
   }
 }

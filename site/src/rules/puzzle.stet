@@ -112,6 +112,17 @@ pub proof fn a_face_is_enough(design: Design) {
   claim is_finished(design)
 }
 
+// The long cut passes at least 3 cm below the top of every head, and the picture's edge at least
+// 15 cm above it, so both miss a topknot. The cut misses what the pupils stand on, too.
+pub proof fn scissors_miss_every_topknot(puzzle: Puzzle, id: PupilId) {
+  spec top = puzzle.design.pupils[id].top
+  claim top >= 150 and top + 30 <= puzzle.design.cuts.level <= top + 1300 - 30
+
+  home = column_of(id)
+  landing = puzzle.design.cuts.column_under(home, :swapped)
+  prove columns[home] == home and columns[landing] == landing
+}
+
 // Only the long cut can go through anyone. However wide a part is made, it stays inside its column,
 // and the short cut runs between columns. A span is in half millimeters, from the column's middle.
 pub proof fn short_cut_misses_everyone(build: Build, part: Part, depth: Depth) {
