@@ -3,7 +3,10 @@ import test_tabs { BrowserTab, css }
 
 // The numbers in an attribute, such as those of "translate(0 -40)".
 pub fn numbers(tab: BrowserTab, selector: Str, attribute: Str) -> List<F64> {
-  text = tab.attribute(css(selector), attribute) else panic("no such attribute")
+  numbers_in(tab.attribute(css(selector), attribute) else panic("no such attribute"))
+}
+
+pub fn numbers_in(text: Str) -> List<F64> {
   var spaced = ""
   for char in text.chars {
     spaced.push_char(if char is '0'..='9' | '.' | '-' { char } else { ' ' })
@@ -13,8 +16,7 @@ pub fn numbers(tab: BrowserTab, selector: Str, attribute: Str) -> List<F64> {
 }
 
 // Where a polygon's sides cross a horizontal line, from left to right.
-pub fn crossings(tab: BrowserTab, polygon: Str, y: F64) -> List<F64> {
-  points = numbers(tab, polygon, "points")
+pub fn crossings(points: [F64], y: F64) -> List<F64> {
   var found = List<F64>()
   for at in 0..points.size by 2 {
     next = (at + 2) % points.size

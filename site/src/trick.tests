@@ -47,7 +47,7 @@ test "a swap slides two of the three pieces, and redraws nobody" {
 fn edges(tab: BrowserTab, column: Int, part: Str) -> List<F64> {
   side = if part is "arms" | "legs" { "[transform='scale(1 1)']" } else { "" }
   polygon = ".piece-base [data-column='{column}'] {side} [data-part={part}]"
-  crossings(tab, polygon, 1600.0 - drawn_top(tab, ".trick", column))
+  crossings(numbers(tab, polygon, "points"), 1600.0 - drawn_top(tab, ".trick", column))
 }
 
 test "the outlines as drawn meet at the cut, to within a millimeter" {

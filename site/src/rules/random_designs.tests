@@ -1,0 +1,42 @@
+// Designs for tests to try. A generated Design is next to never finished, so these start from one
+// that is, and wander off.
+import random
+import ./body { Part }
+import ./cuts { columns, highest_level, lowest_level }
+import ./design { Design, pupil_count }
+import ./joins { join_at }
+import ./look { Face, Hairdo, Pattern, Surface, crayon_count }
+import ./sample { class_in_a_row }
+import ./solver { place_pupil }
+import ./widths { match_widths }
+
+// Any cuts, looks and widths, and heights that may be at any millimeter that works.
+pub fn finished_design(seed: u32) -> Design {
+  var dice = random.new(seed), design = class_in_a_row
+  design.cuts.level = highest_level + dice.below(lowest_level - highest_level + 1)
+  design.cuts.split = 1 + dice.below(12)
+  for edit pupil in design.pupils {
+    pupil.look.hairdo = Hairdo.all[dice.below(Hairdo.all.size)]
+    pupil.look.face = Face.all[dice.below(Face.all.size)]
+    pupil.look.pattern = Pattern.all[dice.below(Pattern.all.size)]
+    for surface in Surface.all { pupil.look.set_crayon(surface, dice.below(crayon_count)) }
+    for part in Part.all {
+      pupil.build.set_width(part, part.narrowest() + dice.below(2 * part.taper + 1))
+    }
+  }
+
+  for id in 0..pupil_count { place_pupil(edit design, id) }
+  for _ in 0..400 {
+    id = dice.below(pupil_count)
+    top = design.pupils[id].top
+    design.move_pupil(id, top - 120 + dice.below(241))
+    if not only_widths_are_wrong(design) { design.move_pupil(id, top) }
+  }
+
+  match_widths(edit design)
+  design
+}
+
+fn only_widths_are_wrong(design: Design) -> Bool {
+  columns.all(column => join_at(design, :swapped, column).fault() is none | some(:mismatch(..)))
+}
