@@ -2,7 +2,7 @@
 import html { Tag }
 import ../reading { crossings, numbers_in }
 import ../rules/puzzle { is_finished }
-import ../rules/random_designs { finished_design }
+import ../rules/random_designs { draft_design, finished_design }
 
 // Where an element's origin is in the frame, and which piece of paper it's on.
 data Placement { x: F64 = 0.0, y: F64 = 0.0, x_scale: F64 = 1.0, window: List<F64> = [] }
@@ -101,4 +101,32 @@ test "a part that's drawn 4 mm too wide or too narrow is seen" {
 
 test "arms meet when one is cut near its rounded end" {
   expect raw_edges(cut_edges(finished_design(64), :swapped)) == []
+}
+
+test "for any design, a swap changes nothing in the SVG but how far two pieces are slid" (
+  seed: u32,
+  is_draft: Bool,
+) {
+  set_time_limit(120s)
+  design = if is_draft { draft_design(seed) } else { finished_design(seed) }
+  printed = html.tokens(Pieces.html(design, :printed).text())
+  swapped = html.tokens(Pieces.html(design, :swapped).text())
+  expect printed.size == swapped.size
+
+  var slides = List<Text>()
+  for at, token in swapped {
+    if token == printed[at] { continue }
+    (:start(was), :start(now)) = (printed[at], token) else panic("more than a tag has changed")
+    expect without_style(was) == without_style(now)
+    slides.push("{now.get("class") else ""} {now.get("style") else ""}")
+  }
+
+  expect slides == [
+    "piece piece-right transform: translateX({-520 * design.cuts.split}px);",
+    "piece piece-left transform: translateX({520 * (13 - design.cuts.split)}px);",
+  ]
+}
+
+fn without_style(tag: Tag) -> Tag {
+  Tag { ..tag, attributes: tag.attributes.filter(((name, _)) => name != "style") }
 }

@@ -40,3 +40,15 @@ pub fn finished_design(seed: u32) -> Design {
 fn only_widths_are_wrong(design: Design) -> Bool {
   columns.all(column => join_at(design, :swapped, column).fault() is none | some(:mismatch(..)))
 }
+
+// A finished design after a few careless moves, some small and some right across the picture.
+pub fn draft_design(seed: u32) -> Design {
+  var dice = random.new(~seed), design = finished_design(seed)
+  for _ in 0..=dice.below(24) {
+    id = dice.below(pupil_count)
+    reach = [30, 100, 300, 3000][dice.below(4)]
+    design.move_pupil(id, design.pupils[id].top - reach + dice.below(2 * reach + 1))
+  }
+
+  design
+}
