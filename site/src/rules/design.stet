@@ -43,6 +43,10 @@ pub fn Design.depth(self, id: PupilId) -> Depth {
   (@cuts.level - @pupils[id].top).clamp(0, pupil_height)
 }
 
+// The least and the most of a pupil that the picture has room for above the long cut.
+pub fn Design.least_depth(self) -> Depth { max(@cuts.level - lowest_top, 0) }
+pub fn Design.greatest_depth(self) -> Depth { min(@cuts.level - highest_top, pupil_height) }
+
 // Moves a pupil up or down, as far as the picture has room for.
 pub fn Design.move_pupil(edit self, id: PupilId, top: Int) {
   @pupils[id].top = top.clamp(highest_top, lowest_top)

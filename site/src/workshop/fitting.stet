@@ -2,9 +2,9 @@
 import ../art/crayons { ink }
 import ../art/picture { middle_of }
 import ../art/slices { JoinedChild }
-import ../rules/body { Part, pupil_height }
+import ../rules/body { Part }
 import ../rules/cuts { column_width }
-import ../rules/design { Design, PupilId, column_of, highest_top, lowest_top }
+import ../rules/design { Design, PupilId, column_of }
 import ../rules/joins { Half, Join, join_at }
 import ../rules/solver { place_pupil }
 import ../units { centimeters }
@@ -18,8 +18,8 @@ pub view Fitting(design: Design, id: PupilId) {
     <Slider
       label="Above the cut"
       length={design.depth(id)}
-      least={max(level - lowest_top, 0)}
-      most={min(level - highest_top, pupil_height)}
+      least={design.least_depth()}
+      most={design.greatest_depth()}
       step={10}
       on.slide={draft.try_out(it => it.move_pupil(id, level - value))}
     />

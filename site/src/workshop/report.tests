@@ -69,6 +69,9 @@ test "a cut through the ears is reported against their owner" {
     "Ivo on Esme. Half of each ear is left. Move Esme a little.",
     "Esme on Lola. Half of each ear is left. Move Esme a little.",
   ]
+
+  tab.click(css(".report li:last-child button"))
+  expect tab.is_focused(css("#pupil-4"))
 }
 
 test "legs can't stop short on the box" {
