@@ -57,6 +57,7 @@ pub fn Design.move_pupil(edit self, id: PupilId, top: Int) {
 // the short cut is.
 pub fn chain(cuts: Cuts) -> List<PupilId> {
   claim result.size == pupil_count
+  claim every id: PupilId { result.has(id) }
   claim every later in 0..pupil_count {
     every earlier in 0..later { result[earlier] != result[later] }
   }

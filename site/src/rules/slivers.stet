@@ -4,7 +4,7 @@ import ./body { Depth, pupil_height }
 import ./cuts { columns }
 import ./design { PupilId, chain, column_of, empty_column }
 import ./joins { join_at }
-import ./puzzle { Puzzle }
+import ./puzzle { Puzzle, scissors_miss_every_topknot }
 
 // The sliver is the part of the pupil between these two depths.
 pub data Loan { key id: PupilId, gets: Depth, gives: Depth }
@@ -26,6 +26,11 @@ pub fn loans(puzzle: Puzzle) -> List<Loan> {
 
   claim every loan in result { 30 <= loan.sliver() <= 180 }
 
+  // Each sliver is that pupil's own: it ends where the long cut goes through them.
+  claim every loan in result {
+    puzzle.design.pupils[loan.id].top + loan.gives == puzzle.design.cuts.level
+  }
+
   // The slivers stack up from the top of the extra pupil to the bottom, with no gap or overlap.
   claim result[0].gets == 0 and result[11].gives == extra_height(puzzle)
   claim every place in 1..12 { result[place].gets == result[place - 1].gives }
@@ -35,7 +40,9 @@ pub fn loans(puzzle: Puzzle) -> List<Loan> {
 
 fn loan_from(puzzle: Puzzle, id: PupilId) -> Loan {
   claim 30 <= result.sliver() <= 180
+  claim result.id == id and puzzle.design.pupils[id].top + result.gives == puzzle.design.cuts.level
 
+  proof scissors_miss_every_topknot(puzzle, id)
   column = column_of(id)
   join = join_at(puzzle.design, :swapped, column)
   Loan { id, gets: join.upper_depth(), gives: join.lower_depth() }

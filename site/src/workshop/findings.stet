@@ -1,6 +1,6 @@
 // Puts a design's faults into words, with what to do about each.
 import ../rules/cuts { Column }
-import ../rules/design { Design, PupilId, chain, column_of, empty_column }
+import ../rules/design { Design, PupilId, chain, column_of, empty_column, pupil_in }
 import ../rules/joins { Fault, Join, join_at }
 import ../units { centimeters }
 
@@ -15,12 +15,24 @@ pub data Finding {
 
 // They're in the order of the chain, so that putting one right leaves those before it alone.
 pub fn findings_in(design: Design) -> List<Finding> {
+  claim every column: Column {
+    result.any(finding => finding.column == column)
+      == (join_at(design, :swapped, column).fault() is not none)
+  }
+
   var order = chain(design.cuts).map(id => column_of(id))
   order.push(empty_column)
+  prove every column: Column { order.has(column) } by {
+    if pupil_in(column) is some(id) { prove chain(design.cuts).has(id) and column_of(id) == column }
+  }
+
   order.filter_map(column => finding_at(design, column))
 }
 
 pub fn finding_at(design: Design, column: Column) -> Finding? {
+  claim (result is none) == (join_at(design, :swapped, column).fault() is none)
+  claim if result is some(finding) { finding.column == column }
+
   join = join_at(design, :swapped, column)
   fault = try join.fault()
   (upper, lower) = (join.upper?.id, join.lower?.id)

@@ -1,6 +1,6 @@
 // These read the advice as a maker would, and press the arrow keys that it asks for.
 import ../rules/cuts { Level }
-import ../rules/design { highest_top, lowest_top, pupil_in }
+import ../rules/design { highest_top, lowest_top }
 import ../rules/random_designs { draft_design }
 import ../rules/sample { class_in_a_row }
 import ../rules/solver { solved }
