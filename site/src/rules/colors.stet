@@ -28,6 +28,8 @@ fn runs_through(design: Design, patch: Patch) -> List<List<PupilId>> {
 // Gives each run one color. If the favorite is in it, theirs is used, so that a color which the
 // maker has just chosen isn't painted over.
 pub fn match_colors(edit design: Design, favorite: PupilId? = none) {
+  claim only_colors_differ(old design, design)
+
   for patch in Patch.all {
     runs = runs_through(design, patch)
     for run in runs {
@@ -42,4 +44,16 @@ pub fn colors_match(design: Design) -> Bool {
   var matched = copy design
   match_colors(edit matched)
   matched == design
+}
+
+pub spec fn only_colors_differ(before: Design, after: Design) -> Bool {
+  before.title == after.title and before.cuts == after.cuts and every id: PupilId {
+    (was, now) = (before.pupils[id], after.pupils[id])
+    was.name == now.name
+      and was.top == now.top
+      and was.build == now.build
+      and was.look.hairdo == now.look.hairdo
+      and was.look.face == now.look.face
+      and was.look.pattern == now.look.pattern
+  }
 }

@@ -1,7 +1,10 @@
 // Finishes a design for a maker who is stuck.
-import ./body { pupil_height, usual_build }
+import ./body { Part, pupil_height, usual_build }
 import ./colors { match_colors }
-import ./design { Design, PupilId, chain, pupil_count }
+import ./cuts { Column }
+import ./design { Design, PupilId, chain, pupil_count, pupil_in }
+import ./joins { join_at }
+import ./puzzle { is_finished }
 import ./widths { match_widths }
 
 // How deep to cut each pupil along the chain. The third cut goes through the eyes and the fourth
@@ -9,6 +12,11 @@ import ./widths { match_widths }
 const staircase = [50, 140, 260, 380, 480, 600, 720, 840, 940, 1040, 1140, 1240]
 
 pub fn place_pupil(edit design: Design, id: PupilId) {
+  claim design.cuts == old design.cuts and is_placed(design, id)
+  claim every other: PupilId {
+    other == id or design.pupils[other] == (old design).pupils[other]
+  }
+
   place = chain(design.cuts).find(id) else panic("the chain has every pupil")
   design.move_pupil(id, design.cuts.level - staircase[place])
 }
@@ -23,8 +31,47 @@ pub fn line_up(edit design: Design) {
 }
 
 pub fn solved(take design: Design) -> Design {
-  for id in 0..pupil_count { place_pupil(edit design, id) }
+  claim is_finished(result) and result.cuts == old design.cuts
+
+  for id in 0..pupil_count {
+    invariant design.cuts == old design.cuts
+    invariant every earlier in 0..id { is_placed(design, earlier) }
+
+    place_pupil(edit design, id)
+  }
+
   match_widths(edit design)
+  spec fitted = design
   match_colors(edit design)
+  prove every column: Column { join_at(design, :swapped, column).fault() is none } by {
+    staircase_fits(fitted, column)
+    prove join_at(design, :swapped, column) == join_at(fitted, :swapped, column)
+  }
+
   design
+}
+
+spec fn is_placed(design: Design, id: PupilId) -> Bool {
+  every place in 0..pupil_count {
+    if chain(design.cuts)[place] == id { design.depth(id) == staircase[place] }
+  }
+}
+
+// A join is between two neighboring steps of the staircase, or at one of its ends.
+proof fn staircase_fits(design: Design, column: Column) {
+  require every id: PupilId { is_placed(design, id) }
+  require every part: Part {
+    join_at(design, :swapped, column).part_fault(part) is not some(:mismatch(..))
+  }
+
+  claim join_at(design, :swapped, column).fault() is none
+
+  order = chain(design.cuts)
+  join = join_at(design, :swapped, column)
+  if pupil_in(column) is some(id) and order.find(id) is some(place) {
+    prove join.lower_depth() == staircase[place]
+    prove join.upper_depth() == if place == 0 { 0 } else { staircase[place - 1] }
+  } else {
+    prove join.lower is none and join.upper_depth() == staircase[pupil_count - 1]
+  }
 }
