@@ -46,7 +46,27 @@ pub fn colors_match(design: Design) -> Bool {
   matched == design
 }
 
-pub spec fn only_colors_differ(before: Design, after: Design) -> Bool {
+// The depth at which a bobble hat's brim ends.
+const hat_bottom = 184
+
+// A bobble hat comes down over the hair, so the cut can go through it. It's always red, and no
+// crayon will match it to the hair that it meets.
+pub fn hat_meets_hair(design: Design) -> Bool {
+  for run in runs_through(design, :hair) {
+    for place in 1..run.size {
+      (upper, lower) = (run[place - 1], run[place])
+      if wears_hat(design, upper) == wears_hat(design, lower) { continue }
+      wearer = if wears_hat(design, upper) { upper } else { lower }
+      if design.depth(wearer) < hat_bottom { return true }
+    }
+  }
+
+  false
+}
+
+fn wears_hat(design: Design, id: PupilId) -> Bool { design.pupils[id].look.hairdo == :bobble_hat }
+
+spec fn only_colors_differ(before: Design, after: Design) -> Bool {
   before.title == after.title and before.cuts == after.cuts and every id: PupilId {
     (was, now) = (before.pupils[id], after.pupils[id])
     was.name == now.name

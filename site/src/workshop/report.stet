@@ -1,6 +1,6 @@
 // Says whether the draft is finished, lists what's wrong with it, and offers help.
 import icons { Icon }
-import ../rules/colors { colors_match, match_colors }
+import ../rules/colors { colors_match, hat_meets_hair, match_colors }
 import ../rules/cuts { column_count }
 import ../rules/design { Design }
 import ../rules/puzzle { is_finished }
@@ -22,7 +22,7 @@ pub view Report(design: Design) {
     </h2>
     <Help design={design} has_mismatch={found.any(finding => finding.is_only_width)}/>
     if found.is_empty() {
-      <WhatNext has_color_change={not colors_match(design)}/>
+      <WhatNext design={design}/>
     } else {
       <ul>
         for finding in found { <FindingRow finding={finding}/> }
@@ -54,9 +54,12 @@ view Help(design: Design, has_mismatch: Bool) {
   </div>
 }
 
-view WhatNext(has_color_change: Bool) {
-  if has_color_change {
+view WhatNext(design: Design) {
+  if not colors_match(design) {
     <p class="warning">"A color changes at the cut, which may give the trick away."</p>
+  }
+  if hat_meets_hair(design) {
+    <p class="warning">"A bobble hat turns into hair at the cut. Another hairdo would hide that."</p>
   }
   <p>
     "Twelve children become thirteen. "

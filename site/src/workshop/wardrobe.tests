@@ -52,3 +52,25 @@ test "a color that changes at the cut is pointed out, and can be matched" {
     expect tab.is_checked("Sweater: red")
   }
 }
+
+test "a bobble hat that meets hair at the cut is pointed out" {
+  warning = "A bobble hat turns into hair at the cut. Another hairdo would hide that."
+  tab = dress_cleo()
+  tab.type("Hairdo", "Bobble hat")
+  expect not tab.is_visible(warning)
+
+  // The top 5 cm of Ben land on Ivo, who is cut at 14 cm.
+  for (id, hairdo, is_warned) in [
+    (1, "Bobble hat", true), (8, "Bobble hat", false), (1, "Bun", true),
+  ] {
+    tab.focus(css("#pupil-{id}"))
+    tab.type("Hairdo", hairdo)
+    expect tab.is_visible(warning) == is_warned and tab.is_visible("Finished! Every join fits.")
+  }
+
+  // At 19 cm, the cut is under Ivo's brim.
+  tab.press_in(css("#pupil-8"), "shift+up")
+  expect not tab.is_visible(warning) and tab.is_visible("Finished! Every join fits.")
+  tab.press("down")
+  expect tab.is_visible(warning)
+}
