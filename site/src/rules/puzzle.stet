@@ -82,8 +82,6 @@ pub proof fn finished_means_keeping_the_rules(design: Design) {
     } by {
       neat_part_has_no_fault(design, column, part)
     }
-
-    a_face_is_enough(design)
   }
 }
 

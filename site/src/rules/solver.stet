@@ -33,19 +33,13 @@ pub fn line_up(edit design: Design) {
 pub fn solved(take design: Design) -> Design {
   claim is_finished(result) and result.cuts == old design.cuts
 
-  for id in 0..pupil_count {
-    invariant design.cuts == old design.cuts
-    invariant every earlier in 0..id { is_placed(design, earlier) }
-
-    place_pupil(edit design, id)
-  }
+  for id in 0..pupil_count { place_pupil(edit design, id) }
 
   match_widths(edit design)
   spec fitted = design
   match_colors(edit design)
   prove every column: Column { join_at(design, :swapped, column).fault() is none } by {
     staircase_fits(fitted, column)
-    prove join_at(design, :swapped, column) == join_at(fitted, :swapped, column)
   }
 
   design
