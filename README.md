@@ -14,6 +14,7 @@ It's written in Stet, whose pages are experimental, and it has only been tried i
 
     stet run --watch    # serves it, and needs Node 22.15 or later
     stet test           # runs the tests, some of them in Chromium
+    stet test --scripts # also checks the pixels and the printed pages, with Python 3.10 or later
     stet prove          # proves the claims
     stet release        # writes the site to site/dist
 
@@ -21,6 +22,8 @@ It's written in Stet, whose pages are experimental, and it has only been tried i
 
 1. Both arrangements use exactly the same three pieces, with nothing redrawn.
 2. The two head counts differ by exactly one. A head counts when more than half of its height is there.
+   A head is the top 44 cm of a pupil, and a column's pieces of head are added together. So in a draft,
+   a column has two heads when they come to more than one and a half.
 3. A design is finished only when every cut body part meets a partner of matching width, or ends
    naturally at the cut. A pupil is 130 cm tall. Widths have to match to the millimeter, and a part
    ends naturally if it has lost no more than 8 cm, like a flat haircut or a hem. An ear never does.
@@ -33,45 +36,80 @@ The page adds two rules of its own. In a finished design, each of the thirteen c
   from 35 to 41 cm, whichever face is chosen. Eyebrows and glasses don't count.
 
 A join that doesn't fit gets one piece of advice. The sliver comes first, then a part that nothing
-meets, then missing eyes or a missing mouth, and widths last.
+meets, then missing eyes or a missing mouth, and widths last. It names only moves that can help, so
+nobody is told to go through the ceiling. A move that mends one join may spoil the next.
 
 A draft in the workshop can have bad joins and any head count, and says so. Until it's finished, the
 other three screens show the sample class in its place. A color that changes at the cut gets a
 warning, but doesn't stop a design from being finished.
 
+A finished design never cuts a topknot, which is whatever sticks up from a head: a bow, a bun, a crown,
+a tuft or a hat's bobble. The rest of a bobble hat comes 18 cm down the head, and can be cut as hair is.
+If it then meets hair, that gets a warning too.
+
 ## What's proved
 
-These are about the model in site/src/rules, for every design.
+These are about the model in site/src/rules, for every design. paper.stet states the rules by where
+things lie on the paper, without the code that finds faults or counts heads.
 
 - Either way round, the three pieces fill the frame with no gap or overlap (cuts.stet).
-- A finished design has 12 heads as printed, and 13 when swapped (puzzle.stet).
+- The page counts heads as rule 2 says, in each column and in all, even in a draft (joins.stet).
+- A finished design has 12 heads as printed, and 13 when swapped. Each is in a column of its own, with
+  more than half of a sweater and of a pair of legs (puzzle.stet).
 - In both arrangements of a finished design, each side of each cut part either lines up at both edges
   with the same part across the cut, or ends naturally. The short cut never touches a body part
   (puzzle.stet).
 - In both arrangements of a finished design, every child has at least 1 cm of the eyes and 1 cm of the
   mouth, at the depths given above (puzzle.stet).
-- That much of a face is always enough: such a design is finished if its slivers are from 3 to 18 cm
-  and the page finds no fault with a cut part (puzzle.stet).
+- A design is finished exactly when, once it's swapped, its cut parts meet or end naturally, and all
+  thirteen children have that much of a face and are from 3 to 18 cm shorter (puzzle.stet).
+- Even in a draft, no fault is found with a part whose sides meet or end naturally, unless that child
+  has come out taller than a printed one, which is a fault anyway (puzzle.stet).
+- In a finished design, the long cut is at least 3 cm below the top of each head and 3 cm above each
+  sole, and each head has 15 cm of paper over it (puzzle.stet).
 - After "Match the widths", no part meets its like at a different width. Nothing has changed but the
-  widths of parts that are cut (widths.stet).
-- In a finished design, twelve different pupils each lend from 3 to 18 cm, and their slivers stack up
-  to exactly the height of the extra child (slivers.stet).
+  widths of parts that are cut (widths.stet). "Match the colors" changes only colors (colors.stet).
+- "Solve it for me" gives a finished design, with the same cuts (solver.stet).
+- The list of bad joins has every join that's at fault, and no other (workshop/findings.stet).
+- In a finished design, twelve different pupils each lend from 3 to 18 cm, from just above where they're
+  cut, and their slivers stack up to exactly the height of the extra child (slivers.stet).
+
+The proofs stop at the model. They take the parts' depths and curves in body.stet as given, and say
+nothing of what a screen draws, or of which function a button calls. A claim about a function covers
+the calls that return, so that nothing panics is only tested.
 
 ## What's only tested
 
-- That finished designs exist, and that "Solve it for me" finds one for any cuts.
-- The shapes of the parts, and what counts as a head. The proofs take those as given.
-- That the drawing follows the model. Tests read the sample's SVG back, and check that a swap only
-  slides the pieces, and that the drawn outlines meet to within a millimeter. They also check that
-  each of the five faces has its eyes and its mouth at the depths that the rules give.
-- The advice, the matching of colors, and the figures in the explanation.
-- Dragging, touch, keys, undo, saving and the printed sheets. That those take one page each, on A4 and
-  on Letter, was checked by hand.
+Tests of "many designs" draw their cuts, heights, widths and looks at random (random_designs.tests).
+
+- **Nothing is redrawn.** For many designs, the whole SVG is the same both ways round, but for the two
+  slides (art/picture.tests). For the sample, each piece has the same pixels in Chromium, in the trick
+  and in the workshop (test/swap.py).
+- **The drawn joins meet.** In the SVG of many finished designs, each cut part meets a partner to within
+  a millimeter at both edges, or ends naturally (art/picture.tests). Each part's outline follows the
+  model at every depth (art/outline.tests).
+- **Topknots and faces are where the proofs need them.** All nine hairdos keep their topknots inside the
+  room that's proved, and all five faces have their eyes and mouth at the rules' depths (art/head.tests).
+- **The advice helps.** In many drafts, each advised move helps its join, and following the advice mends
+  it. Each move is also tried at every pair of heights in whole centimeters, for three levels of the long
+  cut (workshop/findings.tests). Nothing says that the advice alone will finish a whole design.
+- **The colors.** For many designs, the warning and "Match the colors" agree with a plain model
+  (colors.tests). The warning about a hat has examples. The depths at which each color shows aren't read
+  back from the drawing.
+- **Each printed sheet takes one page,** sideways, in Chromium's PDF for A4 and for Letter, even with the
+  longest names (test/sheets.py).
+- The figures in the explanation, dragging, touch, keys, undo and saving, by examples.
+
+## What's checked at run time
+
+A saved design is checked as it's read. If a cut, a height or a width is out of range, the page opens
+the sample instead.
 
 ## The code
 
 In site/src, rules/ has the model and no vars or views, art/ draws it, workshop/ is the editor, and
-explain/ is the explanation. saved/ records the layout of a saved design.
+explain/ is the explanation. saved/ records the layout of a saved design. test/ has the scripts that
+drive the built site.
 
 The page uses Stet's look, icons, tabs, shortcuts, data table and undo. It leaves out these parts:
 
