@@ -59,7 +59,9 @@ view WhatNext(design: Design) {
     <p class="warning">"A color changes at the cut, which may give the trick away."</p>
   }
   if hat_meets_hair(design) {
-    <p class="warning">"A bobble hat turns into hair at the cut. Another hairdo would hide that."</p>
+    <p class="warning">
+      "A bobble hat turns into hair at the cut. Another hairdo would hide that."
+    </p>
   }
   <p>
     "Twelve children become thirteen. "
