@@ -94,3 +94,19 @@ test "in the swapped picture, Ada's top and the short cut are marked eight colum
     expect (tab.bounding_box(css(mark)).x - board.x - board.width * 8.0 / 13.0).abs() < 1.0
   }
 }
+
+// Presses a key until the focus gets to a control.
+fn walk_to(tab: BrowserTab, control: Str, key: Str) {
+  for _ in 0..40 {
+    if not tab.is_focused(control) { tab.press(key) }
+  }
+
+  expect tab.is_focused(control)
+}
+
+test "Tab leads from Cleo to Cleo's tools" {
+  tab = open_tab("/#make")
+  tab.focus("Cleo")
+  walk_to(tab, "Fit the joins", "tab")
+  expect tab.texts(css(".inspector h2")) == ["Cleo"]
+}
