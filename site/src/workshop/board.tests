@@ -110,3 +110,27 @@ test "Tab leads from Cleo to Cleo's tools" {
   walk_to(tab, "Fit the joins", "tab")
   expect tab.texts(css(".inspector h2")) == ["Cleo"]
 }
+
+test "with only a keyboard, any pupil can be picked, widened, named and come back to" {
+  id = each(0..12)
+  pupil = css("#pupil-{id}")
+  tab = open_tab("/#make")
+  walk_to(tab, "The short cut", "tab")
+  tab.press("tab")
+  for _ in 0..12 { tab.press("left") }
+  walk_to(tab, pupil, "right")
+  expect tab.is_disabled("Undo")
+
+  head = css(".board-printed .piece-base [data-column='{column_of(id)}'] [data-part='head']")
+  before = tab.attribute(head, "points")
+  walk_to(tab, "Width of head", "tab")
+  tab.press("right")
+  expect tab.attribute(head, "points") != before
+
+  walk_to(tab, "Fit the joins", "shift+tab")
+  tab.press("right")
+  walk_to(tab, "Name", "tab")
+  tab.type("Name", "Zed")
+  walk_to(tab, pupil, "shift+tab")
+  expect tab.texts(pupil) == ["Zed"] and tab.texts(css(".inspector h2")) == ["Zed"]
+}
