@@ -7,7 +7,8 @@ A class picture is cut into three pieces. Swap the top two, and twelve children 
 - **Make your own** shows both arrangements at once. Drag pupils up and down, or drag the scissors to
   move a cut. A join that doesn't fit is ringed, with advice, and "Match the widths" hides the
   mismatched ones. You can name and dress everyone. The arrow keys move things too, five steps at a
-  time with Shift. Escape cancels a drag, and Ctrl+Z undoes. Your design is kept in the browser.
+  time with Shift. Tab stops at one pupil, and the left and right arrows pick another. Escape cancels a
+  drag in a picture, and Ctrl+Z undoes. Your design is kept in the browser.
 - **Print** gives a sheet to cut out and a sheet with the secret, or saves the picture as SVG.
 
 It's written in Stet, whose pages are experimental, and it has only been tried in Chromium.

@@ -80,6 +80,10 @@ view PupilGrip(pupil: PupilId, column: Column, top: Int, height: Int, children: 
   </Grip>
 }
 
+fn focus_pupil(id: PupilId) { Window.focus("pupil-{id}") }
+
+// The focus picks a pupil. So Tab stops only at the one who is picked, or it would pick all the
+// others on its way to the tools.
 view WholePupil(design: Design, id: PupilId) {
   <PupilGrip
     pupil={id}
@@ -88,7 +92,7 @@ view WholePupil(design: Design, id: PupilId) {
     top={design.pupils[id].top}
     height={pupil_height}
     role="slider"
-    tabindex="0"
+    tabindex={if draft.selected == id { 0 } else { -1 }}
     aria-label={design.name_of(id)}
     aria-orientation="vertical"
     aria-valuemin="0"
@@ -96,6 +100,8 @@ view WholePupil(design: Design, id: PupilId) {
     aria-valuenow={design.depth(id)}
     aria-valuetext="{centimeters(design.depth(id))} above the cut"
     on.focus={draft.select(id)}
+    on.keydown.left.prevent={focus_pupil(max(id - 1, 0))}
+    on.keydown.right.prevent={focus_pupil(min(id + 1, pupil_count - 1))}
   >
     <span class="name-tag">{design.name_of(id)}</span>
   </PupilGrip>

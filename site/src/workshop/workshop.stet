@@ -21,7 +21,7 @@ pub view Workshop() {
       <Board design={draft.current} arrangement={:printed}/>
       <Board design={draft.current} arrangement={:swapped}/>
       <p>
-        "Drag a pupil up or down in either picture, or drag the scissors to move a cut. The arrow keys work too."
+        "Drag a pupil up or down in either picture, or drag the scissors to move a cut. The arrow keys work too: left and right pick a pupil."
       </p>
     </div>
     <Report design={draft.current}/>
