@@ -134,3 +134,10 @@ test "with only a keyboard, any pupil can be picked, widened, named and come bac
   walk_to(tab, pupil, "shift+tab")
   expect tab.texts(pupil) == ["Zed"] and tab.texts(css(".inspector h2")) == ["Zed"]
 }
+
+test "the arrow keys move Cleo once she's been clicked in the swapped picture" {
+  tab = open_tab("/#make")
+  tab.click(css("[data-lower='2']"))
+  tab.press("down")
+  expect tops(tab, 2) == [1010.0, 1010.0]
+}
