@@ -141,3 +141,17 @@ test "the arrow keys move Cleo once she's been clicked in the swapped picture" {
   tab.press("down")
   expect tops(tab, 2) == [1010.0, 1010.0]
 }
+
+test "the arrow keys carry on from a drag, whichever part of a pupil was dragged" {
+  set_time_limit(120s)
+  tab = open_tab("/#make")
+  for handle in ["data-upper='", "data-lower='", "id='pupil-"] {
+    for id in 0..12 {
+      top = drawn_top(tab, ".board-printed", column_of(id))
+      pull(tab, css("[{handle}{id}']"), down: -50.0)
+      tab.pointer_up()
+      tab.press("down")
+      expect tops(tab, column_of(id)) == [top - 40.0, top - 40.0]
+    }
+  }
+}
