@@ -66,12 +66,14 @@ view Grip(handle: Handle, children: view(), ...div) {
   </div>
 }
 
+// Pressing any part of a pupil gives the focus to the whole one, which hears the arrow keys.
 view PupilGrip(pupil: PupilId, column: Column, top: Int, height: Int, children: view(), ...div) {
   <Grip
     ...
     handle={:pupil(pupil)}
     class="pupil-grip"
     class.selected={draft.selected == pupil}
+    on.mousedown.prevent={focus_pupil(pupil)}
     style.left="{percent_across(column * column_width)}%"
     style.top="{percent_down(top)}%"
     style.height="{percent_down(height)}%"
