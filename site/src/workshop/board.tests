@@ -124,7 +124,7 @@ test "with only a keyboard, any pupil can be picked, widened, named and come bac
   head = css(".board-printed .piece-base [data-column='{column_of(id)}'] [data-part='head']")
   before = tab.attribute(head, "points")
   walk_to(tab, "Width of head", "tab")
-  tab.press("right")
+  tab.type("Width of head", "400")
   expect tab.attribute(head, "points") != before
 
   walk_to(tab, "Fit the joins", "shift+tab")
