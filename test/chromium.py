@@ -1,4 +1,4 @@
-"""Opens the built site in Chromium, for what a page test can't see: pixels, and pages of paper."""
+"""Opens the built site in Chromium, for what a page test can't see: pixels, paper and crashes."""
 import base64
 import contextlib
 import functools
@@ -97,7 +97,8 @@ def give_up(*_):
 
 
 @contextlib.contextmanager
-def open_tab():
+def computer():
+    """Gives a function that starts Chromium on the site, each time with what it had saved."""
     signal.signal(signal.SIGALRM, give_up)
     signal.alarm(TIME_LIMIT_SECONDS)
 
@@ -105,9 +106,20 @@ def open_tab():
     server = http.server.ThreadingHTTPServer(("127.0.0.1", 0), handler)
     threading.Thread(target=server.serve_forever, daemon=True).start()
     with tempfile.TemporaryDirectory(ignore_cleanup_errors=True) as profile:
-        browser = start_browser(profile)
-        try:
-            yield Tab(browser, f"http://127.0.0.1:{server.server_port}")
-        finally:
-            browser.terminate()
-            browser.wait()
+        yield functools.partial(visit, profile, f"http://127.0.0.1:{server.server_port}")
+
+
+@contextlib.contextmanager
+def visit(profile, address):
+    browser = start_browser(profile)
+    try:
+        yield Tab(browser, address)
+    finally:
+        browser.terminate()
+        browser.wait()
+
+
+@contextlib.contextmanager
+def open_tab():
+    with computer() as start, start() as tab:
+        yield tab
