@@ -15,7 +15,7 @@ It's written in Stet, whose pages are experimental, and it has only been tried i
 
     stet run --watch    # serves it, and needs Node 22.15 or later
     stet test           # runs the tests, some of them in Chromium
-    stet test --scripts # also checks the pixels and the printed pages, with Python 3.10 or later
+    stet test --scripts # also checks pixels, printed pages and crashes, with Python 3.10 or later
     stet prove          # proves the claims
     stet release        # writes the site to site/dist
 
@@ -99,12 +99,15 @@ Tests of "many designs" draw their cuts, heights, widths and looks at random (ra
   back from the drawing.
 - **Each printed sheet takes one page,** sideways, in Chromium's PDF for A4 and for Letter, even with the
   longest names (test/sheets.py).
+- **A design outlasts a crash.** Four kinds of change are still there when Chromium is killed three
+  seconds later (test/crash.py).
+- **The keyboard alone** can pick each pupil and get to their tools (workshop/board.tests).
 - The figures in the explanation, dragging, touch, keys, undo and saving, by examples.
 
 ## What's checked at run time
 
 A saved design is checked as it's read. If a cut, a height or a width is out of range, the page opens
-the sample instead.
+the design that an earlier version of it saved, or else the sample.
 
 ## The code
 

@@ -13,8 +13,14 @@ var history = History<Design>.new()
 // What the design looks like partway through a drag or a slide. It can still be abandoned.
 var trial: Design? = none
 
-// Once another tab has changed the design, an old step would erase that tab's work.
-live saved = storage.slot("extra-pupil", sample_design, on.outside_change: forget_steps())
+// Earlier versions of the page saved here. This one starts from what they left, and never writes
+// it.
+live inherited = storage.slot("extra-pupil", sample_design)
+
+// Only :unsent outlasts a crash. Once another tab has changed the design, an old step would erase
+// that tab's work.
+live saved =
+  storage.slot("extra-pupil", @inherited.value, area: :unsent, on.outside_change: forget_steps())
 
 pub live current = @trial else @saved.value
 pub live can_undo = @history.can_undo()

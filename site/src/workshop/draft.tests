@@ -38,8 +38,8 @@ test "a design outlasts a reload, unless what's saved is impossible" {
   tab.reload()
   expect ada(tab) == 670.0
 
-  text = tab.stored(:local, "extra-pupil") else panic("nothing was saved")
-  tab.store(:local, "extra-pupil", text.replace(`"split":5`, `"split":13`))
+  text = tab.stored(:unsent, "extra-pupil") else panic("nothing was saved")
+  tab.store(:unsent, "extra-pupil", text.replace(`"split":5`, `"split":13`))
   tab.reload()
   expect ada(tab) == 660.0
 }

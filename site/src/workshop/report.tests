@@ -173,7 +173,12 @@ test "a design that was saved with a child who has no eyes opens unchanged, as a
 
   // Undoing a change makes the page write out all that it had opened.
   put(tab, "Esme", 24)
-  expect tab.stored(:local, "extra-pupil") != saved
+  expect tab.stored(:unsent, "extra-pupil") is some(changed) and changed != saved
   tab.click("Undo")
-  expect tab.stored(:local, "extra-pupil") == saved
+  expect tab.stored(:unsent, "extra-pupil") == saved
+
+  // What the earlier version saved doesn't come back over a later change.
+  tab.click("Redo")
+  tab.reload()
+  expect tab.is_visible(finished) and tab.value("Above the cut") == "240"
 }
