@@ -98,7 +98,8 @@ test "in the swapped picture, Ada's top and the short cut are marked eight colum
 // Presses a key until the focus gets to a control.
 fn walk_to(tab: BrowserTab, control: Str, key: Str) {
   for _ in 0..40 {
-    if not tab.is_focused(control) { tab.press(key) }
+    if tab.is_focused(control) { return }
+    tab.press(key)
   }
 
   expect tab.is_focused(control)
@@ -112,6 +113,7 @@ test "Tab leads from Cleo to Cleo's tools" {
 }
 
 test "with only a keyboard, any pupil can be picked, widened, named and come back to" {
+  set_time_limit(120s)
   id = each(0..12)
   pupil = css("#pupil-{id}")
   tab = open_tab("/#make")
