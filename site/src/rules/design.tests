@@ -19,3 +19,9 @@ test "a pupil can be moved clear of the cut, but not out of the picture" {
   design.move_pupil(0, 9000)
   expect design.pupils[0].top == 1650 and design.depth(0) == 0
 }
+
+test "a name that's only spaces gets a number, whichever keyboard typed them" {
+  var design = class_in_a_row
+  design.pupils[0].name = each("", " ", "\u{3000}", "\u{a0} ")
+  expect design.name_of(0) == "Pupil 1"
+}
