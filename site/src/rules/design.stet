@@ -1,5 +1,6 @@
 // A design is one picture of twelve pupils, and where to cut it. It may or may not work yet.
 import json { Json }
+import unicode
 import ./body { Build, Depth, pupil_height }
 import ./cuts { Column, Cuts, column_count }
 import ./look { Look }
@@ -34,7 +35,7 @@ pub fn pupil_in(column: Column) -> PupilId? {
 }
 
 pub fn Design.name_of(self, id: PupilId) -> Text {
-  name = @pupils[id].name.trim()
+  name = unicode.trim(@pupils[id].name)
   if name.is_empty() { "Pupil {id + 1}" } else { name }
 }
 
