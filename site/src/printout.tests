@@ -39,3 +39,14 @@ test "the saved picture is an SVG file with its cuts marked" {
   expect file.text().starts_with("<svg xmlns=")
   expect file.text().contains("M0 1600H6760M2600 0V1600")
 }
+
+test "the saved picture has no character that XML forbids, whatever was pasted into its name" {
+  tab = open_tab("/#make")
+  tab.click("Name and dress")
+  tab.type("Class", "Zoë\u{b}&\u{1}<4B>\u{ffff}")
+  tab.click("Print")
+  tab.click("Save the picture as SVG")
+  wait(1s)
+  [file] = tab.downloads() else panic("one file should be saved")
+  expect file.text().contains(">Zoë\u{fffd}&amp;\u{fffd}&lt;4B&gt;\u{fffd}<")
+}
