@@ -40,7 +40,7 @@ test "the saved picture is an SVG file with its cuts marked" {
   expect file.text().contains("M0 1600H6760M2600 0V1600")
 }
 
-test "the saved picture has no character that XML forbids, whatever was pasted into its name" {
+test "a control character in the class's name doesn't spoil the saved picture" {
   tab = open_tab("/#make")
   tab.click("Name and dress")
   tab.type("Class", "Zoë\u{b}&\u{1}<4B>\u{ffff}")
@@ -49,4 +49,26 @@ test "the saved picture has no character that XML forbids, whatever was pasted i
   wait(1s)
   [file] = tab.downloads() else panic("one file should be saved")
   expect file.text().contains(">Zoë\u{fffd}&amp;\u{fffd}&lt;4B&gt;\u{fffd}<")
+}
+
+test "no character that XML forbids gets into the file, from either field" {
+  set_time_limit(120s)
+  forbidden = List.filled_by(32, code => u32(code)).filter(code => code is not (9 | 10 | 13))
+    + [0xfffe, 0xffff]
+  tab = open_tab("/")
+  for codes in forbidden.chunks(10) {
+    pasted = codes.map(code => "{Char.of(code) else panic("none is a surrogate")}").join("")
+    tab.click("Make your own")
+    tab.click("Name and dress")
+    for field in ["Name", "Class"] { tab.type(field, pasted) }
+    tab.click("Print")
+    tab.click("Save the picture as SVG")
+    wait(1s)
+  }
+
+  files = tab.downloads()
+  expect files.size == 4
+  for file in files {
+    for char in file.text().chars { expect not forbidden.has(u32(Int(char))) }
+  }
 }
