@@ -30,7 +30,20 @@ pub view Printout(puzzle: Puzzle) {
 
 fn save_picture() {
   picture = document.get_element_by_id("cut-out") else panic("the puzzle's sheet is always drawn")
-  Files.download(File([XMLSerializer().serialize_to_string(picture)], "the-extra-pupil.svg"))
+  source = as_valid_xml(XMLSerializer().serialize_to_string(picture))
+  Files.download(File([source], "the-extra-pupil.svg"))
+}
+
+// A pasted name can have a character that XML forbids. The browser writes it out all the same, and
+// then nothing opens the file.
+fn as_valid_xml(source: Str) -> Text {
+  var valid = ""
+  for char in source.chars {
+    is_allowed = Int(char) is 0x9 | 0xa | 0xd | 0x20..=0xfffd | 0x10000..=0x10ffff
+    valid.push_char(if is_allowed { char } else { '\u{fffd}' })
+  }
+
+  valid
 }
 
 view Sheet(title: Str, children: view()) {
