@@ -70,3 +70,8 @@ test "a child can come out with no head, or with two" {
 test "a level row has twelve heads either way" {
   expect head_count(class_in_a_row, each(:printed, :swapped)) == 12
 }
+
+test "a chin that sits on a second head isn't a mismatch, since both ends look whole" {
+  expect join_of(430, 70).part_fault(:head) is none
+  expect join_of(430, 70).fault() == :repeats(360)
+}
