@@ -64,8 +64,7 @@ things lie on the paper, without the code that finds faults or counts heads.
   mouth, at the depths given above (puzzle.stet).
 - A design is finished exactly when, once it's swapped, its cut parts meet or end naturally, and all
   thirteen children have that much of a face and are from 3 to 18 cm shorter (puzzle.stet).
-- Even in a draft, no fault is found with a part whose sides meet or end naturally, unless that child
-  has come out taller than a printed one, which is a fault anyway (puzzle.stet).
+- Even in a draft, no fault is found with a part whose sides meet or end naturally (puzzle.stet).
 - In a finished design, the long cut is at least 3 cm below the top of each head and 3 cm above each
   sole, and each head has 15 cm of paper over it (puzzle.stet).
 - After "Match the widths", no part meets its like at a different width. Nothing has changed but the

@@ -86,10 +86,7 @@ pub proof fn finished_means_keeping_the_rules(design: Design) {
 }
 
 // Even in a draft, no fault is found with a part whose sides meet or end naturally on the paper.
-// The exception is a child who has grown, and so is refused anyway: a chin that sits on top of a
-// second head is taken for a mismatch, though both look whole.
 pub proof fn neat_part_has_no_fault(design: Design, column: Column, part: Part) {
-  require length_shown(design, :swapped, column, 0, 1300) <= 1300
   require if pupil_in(design.cuts.column_over(column, :swapped)) is some(upper) {
     upper_side_is_neat(design, :swapped, upper, part)
   }
