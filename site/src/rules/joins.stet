@@ -53,6 +53,7 @@ pub fn cut_width(side: Half?, part: Part) -> Int? {
 
 pub fn Join.part_fault(self, part: Part) -> Fault? {
   match (cut_width(@upper, part), cut_width(@lower, part)) {
+    _ if part.can_end_at(@upper_depth()) and part.can_start_at(@lower_depth()) => none
     (some(upper), some(lower)) if upper != lower => :mismatch(part, upper, lower)
     (some(_), none) if not part.can_end_at(@upper_depth()) => :nothing_below(part)
     (none, some(_)) if not part.can_start_at(@lower_depth()) => :nothing_above(part)

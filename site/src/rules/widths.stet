@@ -7,6 +7,7 @@ import ./joins { join_at }
 // Adjusts widths until every part that meets its like at the cut is a perfect fit.
 pub fn match_widths(edit design: Design) {
   claim only_widths_differ(old design, design)
+  claim every part: Part { cuts_agree(design, part) }
   claim every arrangement: Arrangement {
     every column: Column {
       every part: Part {
