@@ -74,3 +74,17 @@ test "a bobble hat that meets hair at the cut is pointed out" {
   tab.press("down")
   expect tab.is_visible(warning)
 }
+
+test "hair that's hidden under two hats doesn't change color at the cut" {
+  tab = dress_cleo()
+  for id in [1, 8] {
+    tab.focus(css("#pupil-{id}"))
+    tab.type("Hairdo", "Bobble hat")
+  }
+
+  tab.click("Hair: pink")
+  expect tab.texts(css(".report .warning")) == []
+  tab.type("Hairdo", "Bun")
+  expect tab.texts(css(".report .warning"))
+    == ["A bobble hat turns into hair at the cut. Another hairdo would hide that."]
+}
