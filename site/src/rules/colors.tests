@@ -30,14 +30,22 @@ table surfaces_at(depth: Depth) -> List<Surface> {
   else        => []
 }
 
+// A bobble hat is drawn right across the top 184 mm of the head.
+fn surfaces_at_cut(design: Design, id: PupilId) -> List<Surface> {
+  match (design.pupils[id].look.hairdo, design.depth(id)) {
+    (:bobble_hat, 0..=183) => []
+    (_, depth) => surfaces_at(depth)
+  }
+}
+
 // A plain model, which looks at one join at a time.
 fn a_color_changes(design: Design) -> Bool {
   for column in 0..13 {
     upper = pupil_in((column + design.cuts.split) % 13) else continue
     lower = pupil_in(column) else continue
     (above, below) = (design.pupils[upper].look, design.pupils[lower].look)
-    for surface in surfaces_at(design.depth(upper)) {
-      is_shared = surfaces_at(design.depth(lower)).has(surface)
+    for surface in surfaces_at_cut(design, upper) {
+      is_shared = surfaces_at_cut(design, lower).has(surface)
       if is_shared and above.crayon(surface) != below.crayon(surface) { return true }
     }
   }
