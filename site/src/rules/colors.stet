@@ -15,11 +15,22 @@ pub table Patch | surface: Surface | top: Depth | bottom: Depth {
 
 fn Patch.is_cut_at(self, depth: Depth) -> Bool { @top < depth < @bottom }
 
-// The runs of pupils along the chain who are all cut through this patch.
-fn runs_through(design: Design, patch: Patch) -> List<List<PupilId>> {
+// The depth at which a bobble hat's brim ends.
+const hat_bottom = 184
+
+fn hat_is_cut(design: Design, id: PupilId) -> Bool {
+  wears_hat(design, id) and design.depth(id) < hat_bottom
+}
+
+fn Patch.shows_at_cut(self, design: Design, id: PupilId) -> Bool {
+  @is_cut_at(design.depth(id)) and not hat_is_cut(design, id)
+}
+
+// The runs of two or more pupils along the chain who all pass the test.
+fn runs_where(design: Design, belongs: fn(PupilId) -> Bool) -> List<List<PupilId>> {
   var runs: List<List<PupilId>> = [[]]
   for id in chain(design.cuts) {
-    if patch.is_cut_at(design.depth(id)) { runs[runs.size - 1].push(id) } else { runs.push([]) }
+    if belongs(id) { runs[runs.size - 1].push(id) } else { runs.push([]) }
   }
 
   runs.filter(run => run.size > 1)
@@ -31,7 +42,7 @@ pub fn match_colors(edit design: Design, favorite: PupilId? = none) {
   claim only_colors_differ(old design, design)
 
   for patch in Patch.all {
-    runs = runs_through(design, patch)
+    runs = runs_where(design, id => patch.shows_at_cut(design, id))
     for run in runs {
       leader = run.first_where(id => favorite == id) else run[0]
       crayon = design.pupils[leader].look.crayon(patch.surface)
@@ -46,18 +57,14 @@ pub fn colors_match(design: Design) -> Bool {
   matched == design
 }
 
-// The depth at which a bobble hat's brim ends.
-const hat_bottom = 184
-
 // A bobble hat comes down over the hair, so the cut can go through it. It's always red, and no
 // crayon will match it to the hair that it meets.
 pub fn hat_meets_hair(design: Design) -> Bool {
-  for run in runs_through(design, :hair) {
+  for run in runs_where(design, id => Patch.hair.is_cut_at(design.depth(id))) {
     for place in 1..run.size {
       (upper, lower) = (run[place - 1], run[place])
       if wears_hat(design, upper) == wears_hat(design, lower) { continue }
-      wearer = if wears_hat(design, upper) { upper } else { lower }
-      if design.depth(wearer) < hat_bottom { return true }
+      if hat_is_cut(design, upper) or hat_is_cut(design, lower) { return true }
     }
   }
 
