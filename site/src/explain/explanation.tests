@@ -51,3 +51,16 @@ test "closing Esme's gap lowers her hair by just her sliver" {
   tab.click("Close the gaps")
   expect numbers(tab, ".lending > g:nth-of-type(3) .kept:nth-of-type(2)", "style") == [120.0]
 }
+
+test "two neighbors' names in capitals don't run together" {
+  tab = open_tab("/#make")
+  tab.click("Name and dress")
+  for (id, name) in [(1, "MOHAMED"), (8, "MAHMOUD")] {
+    tab.focus(css("#pupil-{id}"))
+    tab.type("Name", name)
+  }
+
+  tab.click("How it works")
+  first = tab.bounding_box(css(".who", text: "MOHAMED"))
+  expect first.x + first.width < tab.bounding_box(css(".who", text: "MAHMOUD")).x
+}
