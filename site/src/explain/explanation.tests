@@ -64,3 +64,20 @@ test "two neighbors' names in capitals don't run together" {
   first = tab.bounding_box(css(".who", text: "MOHAMED"))
   expect first.x + first.width < tab.bounding_box(css(".who", text: "MAHMOUD")).x
 }
+
+test "a name of any length stays in its column, however wide its letters are" {
+  set_time_limit(120s)
+  letter = each("W", "m", "d", "Ж", "ア", "🙂")
+  tab = open_tab("/#make")
+  tab.click("Name and dress")
+  for length in 1..=10 {
+    tab.focus(css("#pupil-{length}"))
+    tab.type("Name", letter.repeat(length))
+  }
+
+  tab.click("How it works")
+  column = tab.bounding_box(css("[data-place='0'] > rect")).width
+  for place in 1..=12 {
+    expect tab.bounding_box(css(".lending > g:nth-of-type({place}) .who")).width < column
+  }
+}
