@@ -70,14 +70,19 @@ view Lender(pupil: Pupil, loan: Loan, is_closed: Bool) {
   }
 }
 
+// A size at which the name fits its column. The font is the reader's own, so these widths are
+// generous. They're in hundredths of the size.
+fn font_size(name: Str) -> Int {
+  var width = 0
+  for char in name.chars {
+    width += if char is 'a'..='l' | 'n'..='v' | 'x'..='z' | ' ' { 72 } else { 125 }
+  }
+
+  room = column_width - 20
+  100 * room / max(width, room)
+}
+
 view Label(name: Str, length: Int) {
-  <text
-    class="who"
-    y={pupil_height + 140}
-    textLength={if name.char_count() > 7 { 480 }}
-    lengthAdjust="spacingAndGlyphs"
-  >
-    {name}
-  </text>
+  <text class="who" y={pupil_height + 140} style.font-size="{font_size(name)}px">{name}</text>
   <text class="how-much" y={pupil_height + 265}>{centimeters(length)}</text>
 }
