@@ -1,4 +1,4 @@
-import test_tabs { css, open_tab }
+import test_tabs { BrowserTab, css, open_tab }
 import ../reading { drawn_top, numbers }
 
 with test_tabs
@@ -45,4 +45,30 @@ test "a slide is kept once it's over" {
   tab.focus("Width of arms")
   tab.reload()
   expect tab.value("Width of legs") == "110"
+}
+
+// Kit's feet end up well above the cut, so that "Above the cut" is at its right end.
+fn raise_kit_to_the_ceiling() -> BrowserTab {
+  tab = open_tab("/#make")
+  for _ in 0..5 { tab.press_in("Kit", "shift+up") }
+  tab
+}
+
+// Drags a slider through these fractions of its length.
+fn slide(tab: BrowserTab, slider: Str, stops: [F64]) {
+  track = tab.bounding_box(slider)
+  for index, stop in stops {
+    tab.point_at(slider, 1.0 + stop * (track.width - 2.0), track.height / 2.0)
+    if index == 0 { tab.pointer_down() }
+  }
+
+  tab.pointer_up()
+}
+
+test "a slide that ends where it began is kept too" {
+  tab = raise_kit_to_the_ceiling()
+  slide(tab, "Above the cut", [1.0, 0.5, 1.0])
+  expect drawn_top(tab, ".board-printed", 11) == 300.0
+  tab.reload()
+  expect drawn_top(tab, ".board-printed", 11) == 300.0
 }
