@@ -72,3 +72,17 @@ test "a slide that ends where it began is kept too" {
   tab.reload()
   expect drawn_top(tab, ".board-printed", 11) == 300.0
 }
+
+test "wherever a slider is let go, what's drawn is what's kept" {
+  set_time_limit(120s)
+  slider = each("Above the cut", "Width of head")
+  tab = raise_kit_to_the_ceiling()
+  head = ".board-printed .piece-base [data-column='11'] [data-part='head']"
+  for (from, to) in [(1.0, 1.0), (1.0, 0.0), (0.0, 0.0), (0.0, 0.7), (0.7, 0.7)] {
+    tab.focus("Kit")
+    slide(tab, slider, [from, 0.5, to])
+    drawn = (drawn_top(tab, ".board-printed", 11), numbers(tab, head, "points"))
+    tab.reload()
+    expect (drawn_top(tab, ".board-printed", 11), numbers(tab, head, "points")) == drawn
+  }
+}
