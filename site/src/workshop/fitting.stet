@@ -38,6 +38,7 @@ pub view Fitting(design: Design, id: PupilId) {
   </div>
 }
 
+// A slide that ends where it began has no on.change, so letting go settles it too.
 view Slider(label: Str, length: Int, least: Int, most: Int, step: Int = 1, on.slide: Int) {
   <label>
     <span>{label}</span>
@@ -51,6 +52,7 @@ view Slider(label: Str, length: Int, least: Int, most: Int, step: Int = 1, on.sl
       value={length}
       on.input={on.slide(value)}
       on.change={draft.settle()}
+      on.pointerup={draft.settle()}
     />
     <span class="length">{centimeters(length)}</span>
   </label>
