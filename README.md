@@ -69,7 +69,8 @@ things lie on the paper, without the code that finds faults or counts heads.
   sole, and each head has 15 cm of paper over it (puzzle.stet).
 - After "Match the widths", no part meets its like at a different width. Nothing has changed but the
   widths of parts that are cut (widths.stet). "Match the colors" changes only colors (colors.stet).
-- "Solve it for me" gives a finished design, with the same cuts (solver.stet).
+- "Solve it for me" gives a finished design. It and "Start from a row" keep the cuts, and all the names,
+  hairdos, faces and patterns (solver.stet).
 - The list of bad joins has every join that's at fault, and no other (workshop/findings.stet).
 - In a finished design, twelve different pupils each lend from 3 to 18 cm, from just above where they're
   cut, and their slivers stack up to exactly the height of the extra child (slivers.stet).

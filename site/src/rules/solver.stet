@@ -13,6 +13,7 @@ const staircase = [50, 140, 260, 380, 480, 600, 720, 840, 940, 1040, 1140, 1240]
 
 pub fn place_pupil(edit design: Design, id: PupilId) {
   claim design.cuts == old design.cuts and is_placed(design, id)
+  claim is_the_same_class(old design, design)
   claim every other: PupilId {
     other == id or design.pupils[other] == (old design).pupils[other]
   }
@@ -24,6 +25,8 @@ pub fn place_pupil(edit design: Design, id: PupilId) {
 // The opposite of solving. Everyone stands level, at their usual widths, and is cut through the
 // middle.
 pub fn line_up(edit design: Design) {
+  claim design.cuts == old design.cuts and is_the_same_class(old design, design)
+
   for id in 0..pupil_count {
     design.move_pupil(id, design.cuts.level - pupil_height / 2)
     design.pupils[id].build = usual_build
@@ -32,6 +35,7 @@ pub fn line_up(edit design: Design) {
 
 pub fn solved(take design: Design) -> Design {
   claim is_finished(result) and result.cuts == old design.cuts
+  claim is_the_same_class(old design, result)
 
   for id in 0..pupil_count { place_pupil(edit design, id) }
 
@@ -43,6 +47,17 @@ pub fn solved(take design: Design) -> Design {
   }
 
   design
+}
+
+// The maker's names, hairdos, faces and patterns are all still there.
+spec fn is_the_same_class(before: Design, after: Design) -> Bool {
+  before.title == after.title and every id: PupilId {
+    (was, now) = (before.pupils[id], after.pupils[id])
+    was.name == now.name
+      and was.look.hairdo == now.look.hairdo
+      and was.look.face == now.look.face
+      and was.look.pattern == now.look.pattern
+  }
 }
 
 spec fn is_placed(design: Design, id: PupilId) -> Bool {
