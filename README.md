@@ -19,6 +19,18 @@ It's written in Stet, whose pages are experimental, and it has only been tried i
     stet prove          # proves the claims
     stet release        # writes the site to site/dist
 
+## Open questions
+
+- **Should "Solve it for me" repaint the class?** It matches the colors as well as the heights and widths,
+  so it can change a skin color that the maker chose. It could leave that to "Match the colors".
+- **Should "Back to the sample" ask first?** It replaces the only saved design. Undo brings that back, but
+  not after a reload, or a change in another tab.
+- **Should the advice lead to a finished design?** It looks at one join at a time, so a maker who always
+  mends the first in the list can go round in circles. It could steer toward the suggested heights.
+- **May a finished design cut a hat or a pair of glasses?** It may, since they aren't body parts. Only a hat
+  that meets hair gets a warning. Half a pair of glasses, or a hat with no brim, could get one too.
+- **Should the page say when it can't read a saved design?** It opens another without a word.
+
 ## The rules
 
 1. Both arrangements use exactly the same three pieces, with nothing redrawn.
@@ -38,11 +50,11 @@ The page adds two rules of its own. In a finished design, each of the thirteen c
 
 A join that doesn't fit gets one piece of advice. The sliver comes first, then a part that nothing
 meets, then missing eyes or a missing mouth, and widths last. It names only moves that can help, so
-nobody is told to go through the ceiling. A move that mends one join may spoil the next.
+nobody is told to go through the ceiling. A move that mends one join may spoil that pupil's other one.
 
 A draft in the workshop can have bad joins and any head count, and says so. Until it's finished, the
 other three screens show the sample class in its place. A color that changes at the cut gets a
-warning, but doesn't stop a design from being finished.
+warning, but doesn't stop a design from being finished. Hair or skin that's under a hat there gets none.
 
 A finished design never cuts a topknot, which is whatever sticks up from a head: a bow, a bun, a crown,
 a tuft or a hat's bobble. The rest of a bobble hat comes 18 cm down the head, and can be cut as hair is.
@@ -93,7 +105,7 @@ Tests of "many designs" draw their cuts, heights, widths and looks at random (ra
   room that's proved, and all five faces have their eyes and mouth at the rules' depths (art/head.tests).
 - **The advice helps.** In many drafts, each advised move helps its join, and following the advice mends
   it. Each move is also tried at every pair of heights in whole centimeters, for three levels of the long
-  cut (workshop/findings.tests). Nothing says that the advice alone will finish a whole design.
+  cut (workshop/findings.tests). The advice alone often won't finish a whole design.
 - **The colors.** For many designs, the warning and "Match the colors" agree with a plain model
   (colors.tests). The warning about a hat has examples. The depths at which each color shows aren't read
   back from the drawing.

@@ -13,7 +13,7 @@ pub data Finding {
   advice: Text,
 }
 
-// They're in the order of the chain, so that putting one right leaves those before it alone.
+// They're in the order of the chain, in which a pupil's two joins are next to each other.
 pub fn findings_in(design: Design) -> List<Finding> {
   claim every column: Column {
     result.any(finding => finding.column == column)
