@@ -32,6 +32,46 @@ test "going back to the sample can be undone" {
   expect ada(tab) == 670.0
 }
 
+fn rename_ada_to_zed() -> BrowserTab {
+  tab = open_tab("/#make")
+  tab.focus("Ada")
+  tab.click("Name and dress")
+  tab.type("Name", "Zed")
+  tab
+}
+
+fn first_name(tab: BrowserTab) -> Text { tab.texts(css(".name-tag"))[0] }
+
+test "going back to the sample asks first, and only Replace it replaces the class" {
+  tab = rename_ada_to_zed()
+  tab.click("Back to the sample")
+  expect tab.name_of(css("dialog")) == "Replace your class with the sample?"
+  expect tab.is_focused("Keep mine")
+  if each(true, false) { tab.press("escape") } else { tab.click("Keep mine") }
+  tab.reload()
+  expect first_name(tab) == "Zed"
+
+  tab.click("Back to the sample")
+  tab.click("Replace it")
+  expect first_name(tab) == "Ada"
+  tab.click("Undo")
+  expect first_name(tab) == "Zed" and tab.is_disabled("Undo")
+}
+
+test "keeping my class leaves what can be undone and redone" {
+  tab = open_tab("/#make")
+  for _ in 0..2 { tab.press_in("Ada", "down") }
+  tab.click("Undo")
+  tab.click("Back to the sample")
+  tab.press("ctrl+z")
+  tab.press(each("escape", "enter"))
+  expect tab.count(css("dialog")) == 0 and ada(tab) == 670.0
+  tab.click("Redo")
+  expect ada(tab) == 680.0
+  for _ in 0..2 { tab.click("Undo") }
+  expect ada(tab) == 660.0 and tab.is_disabled("Undo")
+}
+
 test "a design outlasts a reload, unless what's saved is impossible" {
   tab = open_tab("/#make")
   tab.press_in("Ada", "down")
