@@ -1,4 +1,5 @@
 import router
+import widgets/dialog
 import widgets/tabs
 import ./explain/explanation { Explanation }
 import ./printout { Printout }
@@ -17,6 +18,9 @@ table Screen | label: Str {
 }
 
 const sample_puzzle = Puzzle.of(draft.sample_design) else panic("the solver finishes any design")
+
+// Undo doesn't outlast a reload, so the maker has to have said yes.
+claim before draft.replace_with_sample() { dialog.confirm returned true }
 
 live screen = Screen.from_name(router.fragment()) else :trick
 live own_puzzle = Puzzle.of(draft.current)

@@ -38,7 +38,7 @@ pub view UndoButtons(...div) {
     <button
       class="small"
       disabled={draft.current == draft.sample_design}
-      on.click={draft.change(it => it = draft.sample_design)}
+      on.click={draft.replace_with_sample()}
     >
       "Back to the sample"
     </button>

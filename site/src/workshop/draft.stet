@@ -51,6 +51,8 @@ pub fn change(make_change: fn(edit Design)) {
   settle()
 }
 
+pub fn replace_with_sample() { change(design => design = sample_design) }
+
 pub fn step_back() {
   abandon()
   var restored = copy @saved.value

@@ -72,6 +72,20 @@ test "keeping my class leaves what can be undone and redone" {
   expect ada(tab) == 660.0 and tab.is_disabled("Undo")
 }
 
+test "no one press of any button in the workshop loses the maker's class" {
+  tab = rename_ada_to_zed()
+  tab.press_in("Ben", "up")
+  text = tab.stored(:unsent, "extra-pupil") else panic("nothing was saved")
+  buttons = tab.texts(css(".workshop button:enabled")).filter(label => label != "Undo")
+  expect buttons.has("Back to the sample") and buttons.has("Solve it for me")
+  for label in buttons {
+    tab.click(css(".workshop button", text: label))
+    tab.reload()
+    expect first_name(tab) == "Zed"
+    tab.store(:unsent, "extra-pupil", text)
+  }
+}
+
 test "a design outlasts a reload, unless what's saved is impossible" {
   tab = open_tab("/#make")
   tab.press_in("Ada", "down")
