@@ -23,8 +23,6 @@ It's written in Stet, whose pages are experimental, and it has only been tried i
 
 - **Should "Solve it for me" repaint the class?** It matches the colors as well as the heights and widths,
   so it can change a skin color that the maker chose. It could leave that to "Match the colors".
-- **Should "Back to the sample" ask first?** It replaces the only saved design. Undo brings that back, but
-  not after a reload, or a change in another tab.
 - **Should the advice lead to a finished design?** It looks at one join at a time, so a maker who always
   mends the first in the list can go round in circles. It could steer toward the suggested heights.
 - **May a finished design cut a hat or a pair of glasses?** It may, since they aren't body parts. Only a hat
@@ -59,6 +57,13 @@ warning, but doesn't stop a design from being finished. Hair or skin that's unde
 A finished design never cuts a topknot, which is whatever sticks up from a head: a bow, a bun, a crown,
 a tuft or a hat's bobble. The rest of a bobble hat comes 18 cm down the head, and can be cut as hair is.
 If it then meets hair, that gets a warning too.
+
+### Keeping the maker's work
+
+The sample never replaces a saved design unless the maker is asked or told.
+
+- "Back to the sample" asks first. "Keep mine" has the focus, and it and Escape change nothing. "Replace
+  it" is one step to undo.
 
 ## What's proved
 
@@ -127,10 +132,10 @@ In site/src, rules/ has the model and no vars or views, art/ draws it, workshop/
 explain/ is the explanation. saved/ records the layout of a saved design. test/ has the scripts that
 drive the built site.
 
-The page uses Stet's look, icons, tabs, shortcuts, data table and undo. It leaves out these parts:
+The page uses Stet's look, icons, tabs, dialog, shortcuts, data table and undo. It leaves out these parts:
 
 - extra/zoomable, since a drag here has to move a pupil and not pan the picture. The close-up shows
   the detail.
 - extra/sortable, since pupils are dragged to a height, and never put in a new order.
 - extra/panes, since the two arrangements have to stay the same size to be compared.
-- Dialogs, toasts, menus and tooltips, since every change can be undone, and every button has words.
+- Toasts, menus and tooltips, since a notice here has to stay, and every button is in sight and has words.

@@ -1,5 +1,6 @@
 // Taking things back, by button or by key.
 import icons { Icon }
+import widgets/dialog
 import widgets/shortcuts { Command }
 import ./draft
 import ./dragging
@@ -27,6 +28,19 @@ fn run(chosen: Action) {
   }
 }
 
+action offer_the_sample() {
+  skip if running
+
+  is_wanted = await dialog.confirm(
+    "Replace your class with the sample?",
+    accept: "Replace it",
+    decline: "Keep mine",
+    is_destructive: true,
+  )
+
+  if is_wanted { draft.replace_with_sample() }
+}
+
 pub view UndoButtons(...div) {
   <div ...>
     <button class="small" disabled={not draft.can_undo} on.click={run(:undo)}>
@@ -38,7 +52,7 @@ pub view UndoButtons(...div) {
     <button
       class="small"
       disabled={draft.current == draft.sample_design}
-      on.click={draft.replace_with_sample()}
+      on.click={offer_the_sample()}
     >
       "Back to the sample"
     </button>

@@ -27,6 +27,7 @@ test "going back to the sample can be undone" {
   tab = open_tab("/#make")
   tab.press_in("Ada", "down")
   tab.click("Back to the sample")
+  tab.click("Replace it")
   expect ada(tab) == 660.0
   tab.press("ctrl+z")
   expect ada(tab) == 670.0
