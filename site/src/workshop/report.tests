@@ -5,6 +5,7 @@ with test_tabs
 
 const finished = "Finished! Every join fits."
 const sample_notice = "Your design isn't finished, so this is the sample class."
+const color_warning = "A color changes at the cut, which may give the trick away."
 const no_eyes = "Esme on Lola. This child is missing the eyes. Raise Esme, or lower Lola."
 
 // The sample class with Esme at 23 cm, as an earlier version of the page saved it.
@@ -93,6 +94,24 @@ test "a level row gains nobody, and the page can solve it for the maker's own cu
   expect tab.texts(css(".boards figcaption b")) == ["12 heads", "13 heads"]
   expect tab.is_visible(finished)
   expect numbers(tab, ".board-printed .piece-left svg", "width") == [3.0 * 520.0]
+}
+
+test "solving leaves a color that changes at the cut for the maker to match" {
+  tab = open_tab("/#make")
+  tab.focus("Lola")
+  tab.click("Name and dress")
+  tab.click("Skin: deep brown")
+  nudge(tab, "Ada", "shift+up", times: 4)
+  tab.click("Solve it for me")
+  expect tab.is_visible(finished)
+  for (pupil, skin) in [("Esme", "Skin: golden"), ("Lola", "Skin: deep brown")] {
+    tab.focus(pupil)
+    expect tab.is_checked(skin)
+  }
+
+  expect tab.texts(css(".report .warning")) == [color_warning]
+  tab.click("Match the colors")
+  expect tab.texts(css(".report .warning")) == []
 }
 
 test "a child with no face isn't finished, even if the widths match, and isn't printed" {
