@@ -49,14 +49,11 @@ pub fn solved(take design: Design) -> Design {
   design
 }
 
-// The maker's names, hairdos, faces and patterns are all still there.
+// The maker's names, outfits and colors are all still there.
 spec fn is_the_same_class(before: Design, after: Design) -> Bool {
   before.title == after.title and every id: PupilId {
     (was, now) = (before.pupils[id], after.pupils[id])
-    was.name == now.name
-      and was.look.hairdo == now.look.hairdo
-      and was.look.face == now.look.face
-      and was.look.pattern == now.look.pattern
+    was.name == now.name and was.look == now.look
   }
 }
 
