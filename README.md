@@ -21,8 +21,6 @@ It's written in Stet, whose pages are experimental, and it has only been tried i
 
 ## Open questions
 
-- **Should "Solve it for me" repaint the class?** It matches the colors as well as the heights and widths,
-  so it can change a skin color that the maker chose. It could leave that to "Match the colors".
 - **Should the advice lead to a finished design?** It looks at one join at a time, so a maker who always
   mends the first in the list can go round in circles. It could steer toward the suggested heights.
 - **May a finished design cut a hat or a pair of glasses?** It may, since they aren't body parts. Only a hat
@@ -65,6 +63,9 @@ The sample never replaces a saved design unless the maker is asked or told.
 - "Back to the sample" asks first. "Keep mine" has the focus, and it and Escape change nothing. "Replace
   it" is one step to undo.
 
+"Solve it for me" gives a finished design, and changes only heights and widths: never a name, an outfit
+or any color. Where a color then changes at the cut, the warning shows, and "Match the colors" mends it.
+
 ## What's proved
 
 These are about the model in site/src/rules, for every design. paper.stet states the rules by where
@@ -87,7 +88,7 @@ things lie on the paper, without the code that finds faults or counts heads.
 - After "Match the widths", no part meets its like at a different width. Nothing has changed but the
   widths of parts that are cut (widths.stet). "Match the colors" changes only colors (colors.stet).
 - "Solve it for me" gives a finished design. It and "Start from a row" keep the cuts, and all the names,
-  hairdos, faces and patterns (solver.stet).
+  hairdos, faces, patterns and colors (solver.stet).
 - The list of bad joins has every join that's at fault, and no other (workshop/findings.stet).
 - In a finished design, twelve different pupils each lend from 3 to 18 cm, from just above where they're
   cut, and their slivers stack up to exactly the height of the extra child (slivers.stet).

@@ -8,7 +8,8 @@ fn pupil(name: Str, hairdo: Hairdo, face: Face, pattern: Pattern, crayons: [Cray
   Pupil { name, top: 950, build: usual_build, look: Look { hairdo, face, pattern, crayons } }
 }
 
-// They stand in a level row, with the long cut through their sweaters.
+// They stand in a level row, with the long cut through their sweaters. Their colors are chosen to
+// match once they're solved.
 pub const class_in_a_row = Design {
   title: "Class 4B",
   cuts: Cuts { level: 1600, split: 5 },

@@ -1,6 +1,5 @@
 // Finishes a design for a maker who is stuck.
 import ./body { Part, pupil_height, usual_build }
-import ./colors { match_colors }
 import ./cuts { Column }
 import ./design { Design, PupilId, chain, pupil_count, pupil_in }
 import ./joins { join_at }
@@ -33,6 +32,7 @@ pub fn line_up(edit design: Design) {
   }
 }
 
+// Only heights and widths change, so a color may then change at the cut.
 pub fn solved(take design: Design) -> Design {
   claim is_finished(result) and result.cuts == old design.cuts
   claim is_the_same_class(old design, result)
@@ -40,10 +40,8 @@ pub fn solved(take design: Design) -> Design {
   for id in 0..pupil_count { place_pupil(edit design, id) }
 
   match_widths(edit design)
-  spec fitted = design
-  match_colors(edit design)
   prove every column: Column { join_at(design, :swapped, column).fault() is none } by {
-    staircase_fits(fitted, column)
+    staircase_fits(design, column)
   }
 
   design
