@@ -1,3 +1,4 @@
+import json
 import test_tabs { BrowserTab, css, open_tab }
 import ../reading { drawn_top, numbers }
 
@@ -112,6 +113,53 @@ test "solving leaves a color that changes at the cut for the maker to match" {
   expect tab.texts(css(".report .warning")) == [color_warning]
   tab.click("Match the colors")
   expect tab.texts(css(".report .warning")) == []
+}
+
+fn glasses_warning(name: Str) -> Text {
+  "The cut goes through {name}'s glasses. Another face would hide that."
+}
+
+fn give_glasses(tab: BrowserTab, pupil: Str) {
+  tab.focus(pupil)
+  tab.click("Name and dress")
+  tab.type("Face", "Glasses")
+  tab.click("Fit the joins")
+}
+
+test "cut glasses are warned of in printed order, and only in a finished design" {
+  tab = open_tab("/#make")
+  expect tab.texts(css(".report .warning")) == []
+  give_glasses(tab, "Ivo")
+
+  // A head's sides are straight from 14 cm to 29, so the widths go on matching.
+  put(tab, "Ivo", 20)
+  expect tab.is_visible(finished) and tab.texts(css(".report .warning")) == []
+
+  put(tab, "Ivo", 21)
+  expect tab.is_visible(finished) and tab.texts(css(".report .warning")) == [glasses_warning("Ivo")]
+
+  // Ivo comes before Esme in the chain.
+  give_glasses(tab, "Esme")
+  expect tab.is_visible(finished)
+  expect tab.texts(css(".report .warning")) == [glasses_warning("Esme"), glasses_warning("Ivo")]
+
+  put(tab, "Ada", 20)
+  expect tab.texts(css(".report .warning")) == []
+}
+
+test "solving for another short cut keeps all sixty colors, and warns of Gus's glasses" {
+  tab = open_tab("/#make")
+  nudge(tab, "The short cut", "left")
+  tab.click("Solve it for me")
+  expect tab.is_visible(finished)
+  expect tab.texts(css(".report .warning")) == [color_warning, glasses_warning("Gus")]
+
+  text = tab.stored(:unsent, "extra-pupil") else panic("nothing was saved")
+  expect json.decode<Design>(text).pupils.map(it => it.look.crayons) == [
+    [0, 4, 2, 0, 1], [1, 0, 3, 2, 2], [3, 0, 4, 4, 0], [0, 3, 0, 0, 4],
+    [1, 2, 5, 3, 1], [4, 1, 4, 2, 0], [0, 5, 4, 1, 2], [0, 1, 1, 0, 3],
+    [1, 2, 0, 1, 4], [2, 3, 4, 5, 1], [3, 0, 3, 0, 0], [1, 2, 2, 4, 5],
+  ]
 }
 
 test "a child with no face isn't finished, even if the widths match, and isn't printed" {
