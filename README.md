@@ -23,8 +23,6 @@ It's written in Stet, whose pages are experimental, and it has only been tried i
 
 - **Should the advice lead to a finished design?** It looks at one join at a time, so a maker who always
   mends the first in the list can go round in circles. It could steer toward the suggested heights.
-- **May a finished design cut a hat or a pair of glasses?** It may, since they aren't body parts. Only a hat
-  that meets hair gets a warning. Half a pair of glasses, or a hat with no brim, could get one too.
 - **Should the page say when it can't read a saved design?** It opens another without a word.
 
 ## The rules
@@ -54,7 +52,10 @@ warning, but doesn't stop a design from being finished. Hair or skin that's unde
 
 A finished design never cuts a topknot, which is whatever sticks up from a head: a bow, a bun, a crown,
 a tuft or a hat's bobble. The rest of a bobble hat comes 18 cm down the head, and can be cut as hair is.
-If it then meets hair, that gets a warning too.
+If it then meets hair, that gets a warning too. A hat that loses its brim gets none.
+
+A finished design may also cut a pair of glasses. Each pupil in glasses who has more than 20 cm and less
+than 31 cm above the long cut gets a warning, in printed order.
 
 ### Keeping the maker's work
 
@@ -89,6 +90,8 @@ things lie on the paper, without the code that finds faults or counts heads.
   widths of parts that are cut (widths.stet). "Match the colors" changes only colors (colors.stet).
 - "Solve it for me" gives a finished design. It and "Start from a row" keep the cuts, and all the names,
   hairdos, faces, patterns and colors (solver.stet).
+- The list of pupils whose glasses are cut has everyone in glasses with more than 20 cm and less than
+  31 cm above the cut, in printed order, and nobody else (glasses.stet).
 - The list of bad joins has every join that's at fault, and no other (workshop/findings.stet).
 - In a finished design, twelve different pupils each lend from 3 to 18 cm, from just above where they're
   cut, and their slivers stack up to exactly the height of the extra child (slivers.stet).
@@ -108,7 +111,8 @@ Tests of "many designs" draw their cuts, heights, widths and looks at random (ra
   a millimeter at both edges, or ends naturally (art/picture.tests). Each part's outline follows the
   model at every depth (art/outline.tests).
 - **Topknots and faces are where the proofs need them.** All nine hairdos keep their topknots inside the
-  room that's proved, and all five faces have their eyes and mouth at the rules' depths (art/head.tests).
+  room that's proved, and all five faces have their eyes and mouth at the rules' depths. The warning
+  about glasses agrees with where they're drawn (art/head.tests).
 - **The advice helps.** In many drafts, each advised move helps its join, and following the advice mends
   it. Each move is also tried at every pair of heights in whole centimeters, for three levels of the long
   cut (workshop/findings.tests). The advice alone often won't finish a whole design.

@@ -46,24 +46,21 @@ test "every face has its eyes and its mouth drawn where the rules take them to b
 }
 
 test "the warning about glasses comes when the cut goes through them as they're drawn" {
+  (pupil, column, lowest, highest) = each(("Ivo", 9, 14, 22), ("Esme", 4, 24, 27))
   tab = open_tab("/#make")
-  for (pupil, column, heights) in [
-    ("Ivo", 9, [14, 19, 20, 21, 22]),
-    ("Esme", 4, [24, 25, 26, 27]),
-  ] {
-    tab.focus(pupil)
-    tab.click("Name and dress")
-    tab.type("Face", "Glasses")
-    tab.click("Fit the joins")
-    lens = ".board-printed .piece-base [data-column='{column}'] [transform='scale(1 1)'] > [fill-opacity]"
-    middle = numbers(tab, lens, "cy")[0]
-    reach = numbers(tab, lens, "r")[0] + numbers(tab, lens, "stroke-width")[0] / 2.0
-    for height in heights {
-      tab.type("Above the cut", "{10 * height}")
-      expect tab.is_visible("Finished! Every join fits.")
-      is_cut = (F64(10 * height) - middle).abs() < reach
-      expect tab.has_text(css(".report"), "{pupil}'s glasses") == is_cut
-    }
+  tab.focus(pupil)
+  tab.click("Name and dress")
+  tab.type("Face", "Glasses")
+  tab.click("Fit the joins")
+  side = ".board-printed .piece-base [data-column='{column}'] [transform='scale(1 1)']"
+  lens = "{side} > [fill-opacity]"
+  middle = numbers(tab, lens, "cy")[0]
+  reach = numbers(tab, lens, "r")[0] + numbers(tab, lens, "stroke-width")[0] / 2.0
+  for height in lowest..=highest {
+    tab.type("Above the cut", "{10 * height}")
+    expect tab.is_visible("Finished! Every join fits.")
+    is_cut = (F64(10 * height) - middle).abs() < reach
+    expect tab.has_text(css(".report"), "{pupil}'s glasses") == is_cut
   }
 }
 

@@ -3,6 +3,7 @@ import icons { Icon }
 import ../rules/colors { colors_match, hat_meets_hair, match_colors }
 import ../rules/cuts { column_count }
 import ../rules/design { Design }
+import ../rules/glasses { with_cut_glasses }
 import ../rules/puzzle { is_finished }
 import ../rules/solver { line_up, solved }
 import ../rules/widths { match_widths }
@@ -61,6 +62,11 @@ view WhatNext(design: Design) {
   if hat_meets_hair(design) {
     <p class="warning">
       "A bobble hat turns into hair at the cut. Another hairdo would hide that."
+    </p>
+  }
+  for id in with_cut_glasses(design) {
+    <p class="warning">
+      "The cut goes through {design.name_of(id)}'s glasses. Another face would hide that."
     </p>
   }
   <p>
