@@ -1,3 +1,4 @@
+import json
 import test_tabs { BrowserTab, css, open_tab, wait }
 import ../reading { drawn_top }
 
@@ -114,4 +115,37 @@ test "the workshop still works when nothing can be saved" {
   tab.press_in("Ada", "down")
   tab.press("down")
   expect ada(tab) == 680.0
+}
+
+const unreadable = "Your saved design couldn't be read, so another is shown."
+
+// The sample with Ada 1 cm lower, as it's saved.
+fn saved_text() -> Text {
+  var design = sample_design
+  design.move_pupil(0, 670)
+  json.encode(design)
+}
+
+fn impossible_text() -> Text { saved_text().replace(`"split":5`, `"split":13`) }
+
+fn cut_short_text() -> Text { saved_text()[..700] }
+
+test "every screen says that a design couldn't be read, until the maker changes the design" {
+  tab = open_tab("/#make")
+  tab.store(:unsent, "extra-pupil", each(impossible_text(), cut_short_text()))
+  for screen in ["The trick", "How it works", "Print", "Make your own"] {
+    tab.reload()
+    tab.click(screen)
+    expect tab.is_visible(unreadable)
+  }
+
+  // Neither of these changes the design.
+  tab.focus("Ben")
+  tab.click("Use the suggested height")
+  expect tab.is_visible(unreadable)
+
+  tab.press_in("Ada", "down")
+  expect not tab.is_visible(unreadable)
+  tab.reload()
+  expect not tab.is_visible(unreadable) and ada(tab) == 670.0
 }
