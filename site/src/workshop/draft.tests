@@ -119,20 +119,25 @@ test "the workshop still works when nothing can be saved" {
 
 const unreadable = "Your saved design couldn't be read, so another is shown."
 
-// The sample with Ada 1 cm lower, as it's saved.
-fn saved_text() -> Text {
+type Save = absent | good | impossible | cut_short | empty
+
+// What's in storage for the sample with Ada moved to this top.
+fn Save.stored(self, top: Int) -> Text? {
   var design = sample_design
-  design.move_pupil(0, 670)
-  json.encode(design)
+  design.move_pupil(0, top)
+  text = json.encode(design)
+  match self {
+    :absent => none
+    :good => text
+    :impossible => text.replace(`"split":5`, `"split":13`)
+    :cut_short => text[..700]
+    :empty => ""
+  }
 }
-
-fn impossible_text() -> Text { saved_text().replace(`"split":5`, `"split":13`) }
-
-fn cut_short_text() -> Text { saved_text()[..700] }
 
 test "every screen says that a design couldn't be read, until the maker changes the design" {
   tab = open_tab("/#make")
-  tab.store(:unsent, "extra-pupil", each(impossible_text(), cut_short_text()))
+  tab.store(:unsent, "extra-pupil", each(Save.impossible, Save.cut_short).stored(680))
   for screen in ["The trick", "How it works", "Print", "Make your own"] {
     tab.reload()
     tab.click(screen)
@@ -148,4 +153,38 @@ test "every screen says that a design couldn't be read, until the maker changes 
   expect not tab.is_visible(unreadable)
   tab.reload()
   expect not tab.is_visible(unreadable) and ada(tab) == 670.0
+}
+
+// The design that opens, by Ada's top, and whether it stands in for one that couldn't be read.
+table what_opens(latest: Save, earlier: Save) -> (F64, Bool) {
+  :good   | _       => (680.0, false)
+  :absent | :good   => (690.0, false)
+  :absent | :absent => (660.0, false)
+  _       | :good   => (690.0, true)
+  _       | _       => (660.0, true)
+}
+
+test "whatever this version and an earlier one saved, a design is never passed over in silence" {
+  set_time_limit(120s)
+  (latest, earlier) = (each(Save.all), each(Save.all))
+  tab = open_tab("/#make")
+  tab.store(:unsent, "extra-pupil", latest.stored(680))
+  tab.store(:local, "extra-pupil", earlier.stored(690))
+  tab.reload()
+  expect (ada(tab), tab.is_visible(unreadable)) == what_opens(latest, earlier)
+
+  tab.press_in("Ada", "up")
+  expect not tab.is_visible(unreadable)
+  tab.reload()
+  expect not tab.is_visible(unreadable)
+}
+
+test "the notice goes at the first change even when nothing can be saved" {
+  tab = open_tab("/#make")
+  tab.store(each(:unsent, :local), "extra-pupil", Save.cut_short.stored(680))
+  tab.reload()
+  tab.set_storage_full(true)
+  expect tab.is_visible(unreadable)
+  tab.press_in("Ada", "down")
+  expect ada(tab) == 670.0 and not tab.is_visible(unreadable)
 }
