@@ -23,7 +23,6 @@ It's written in Stet, whose pages are experimental, and it has only been tried i
 
 - **Should the advice lead to a finished design?** It looks at one join at a time, so a maker who always
   mends the first in the list can go round in circles. It could steer toward the suggested heights.
-- **Should the page say when it can't read a saved design?** It opens another without a word.
 
 ## The rules
 
@@ -63,6 +62,8 @@ The sample never replaces a saved design unless the maker is asked or told.
 
 - "Back to the sample" asks first. "Keep mine" has the focus, and it and Escape change nothing. "Replace
   it" is one step to undo.
+- When the design that would have opened can't be read, every screen says that another is shown. That
+  stays, through reloads too, until the maker changes the design. It's never printed.
 
 "Solve it for me" gives a finished design, and changes only heights and widths: never a name, an outfit
 or any color. Where a color then changes at the cut, the warning shows, and "Match the colors" mends it.
@@ -128,8 +129,8 @@ Tests of "many designs" draw their cuts, heights, widths and looks at random (ra
 
 ## What's checked at run time
 
-A saved design is checked as it's read. If a cut, a height or a width is out of range, the page opens
-the design that an earlier version of it saved, or else the sample.
+A saved design is checked as it's read. If it's damaged, or a cut, a height or a width is out of range,
+the page says so, and opens the design that an earlier version of it saved, or else the sample.
 
 ## The code
 

@@ -52,3 +52,9 @@ with open_tab() as tab:
     tab.click("Start from a row")
     tab.wait_for_text("Not finished")
     expect_a_page_for_each_sheet(tab, "the sheets under a draft's warning")
+
+    # A script's own write isn't heard until the page is loaded again.
+    tab.evaluate("for (const key of Object.keys(localStorage)) if (key.endsWith('extra-pupil')) localStorage[key] = '{'")
+    tab.call("Page.reload")
+    tab.wait_for_text("couldn't be read")
+    expect_a_page_for_each_sheet(tab, "the sheets under the notice of an unreadable design")

@@ -50,6 +50,9 @@ view Page() {
     </header>
     <main>
       <tabs.Panel id="screens">
+        if draft.is_stand_in {
+          <p class="alert warning">"Your saved design couldn't be read, so another is shown."</p>
+        }
         if @own_puzzle is none and @screen != :make {
           <p class="alert warning">
             <span>

@@ -30,6 +30,16 @@ test "the paper has the sheets and none of the controls, and the secret can be l
   expect tab.texts(css("h2")) == ["The Extra Pupil"]
 }
 
+test "the notice of an unreadable design isn't printed" {
+  notice = "Your saved design couldn't be read, so another is shown."
+  tab = open_tab("/#print")
+  tab.store(:unsent, "extra-pupil", "\{")
+  tab.reload()
+  expect tab.is_visible(notice)
+  tab.set_printing(true)
+  expect not tab.is_visible(notice) and tab.count(css(".paper-sheet")) == 2
+}
+
 test "the saved picture is an SVG file with its cuts marked" {
   tab = open_tab("/#print")
   tab.click("Save the picture as SVG")

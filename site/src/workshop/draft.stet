@@ -23,6 +23,11 @@ live saved =
   storage.slot("extra-pupil", @inherited.value, area: :unsent, on.outside_change: forget_steps())
 
 pub live current = @trial else @saved.value
+
+// Whether the design that would have opened can't be read. The maker's next change takes its place,
+// even if there's no room to save that.
+pub live is_stand_in = @saved.found is none and (@saved.is_unreadable or @inherited.is_unreadable)
+
 pub live can_undo = @history.can_undo()
 pub live can_redo = @history.can_redo()
 

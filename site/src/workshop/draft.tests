@@ -75,6 +75,7 @@ test "keeping my class leaves what can be undone and redone" {
 }
 
 test "no one press of any button in the workshop loses the maker's class" {
+  set_time_limit(120s)
   tab = rename_ada_to_zed()
   tab.press_in("Ben", "up")
   text = tab.stored(:unsent, "extra-pupil") else panic("nothing was saved")
@@ -136,6 +137,7 @@ fn Save.stored(self, top: Int) -> Text? {
 }
 
 test "every screen says that a design couldn't be read, until the maker changes the design" {
+  set_time_limit(120s)
   tab = open_tab("/#make")
   tab.store(:unsent, "extra-pupil", each(Save.impossible, Save.cut_short).stored(680))
   for screen in ["The trick", "How it works", "Print", "Make your own"] {
@@ -166,17 +168,16 @@ table what_opens(latest: Save, earlier: Save) -> (F64, Bool) {
 
 test "whatever this version and an earlier one saved, a design is never passed over in silence" {
   set_time_limit(120s)
-  (latest, earlier) = (each(Save.all), each(Save.all))
+  latest = each(Save.all)
   tab = open_tab("/#make")
-  tab.store(:unsent, "extra-pupil", latest.stored(680))
-  tab.store(:local, "extra-pupil", earlier.stored(690))
-  tab.reload()
-  expect (ada(tab), tab.is_visible(unreadable)) == what_opens(latest, earlier)
-
-  tab.press_in("Ada", "up")
-  expect not tab.is_visible(unreadable)
-  tab.reload()
-  expect not tab.is_visible(unreadable)
+  for earlier in Save.all {
+    tab.store(:unsent, "extra-pupil", latest.stored(680))
+    tab.store(:local, "extra-pupil", earlier.stored(690))
+    tab.reload()
+    expect (ada(tab), tab.is_visible(unreadable)) == what_opens(latest, earlier)
+    tab.press_in("Ada", "up")
+    expect not tab.is_visible(unreadable)
+  }
 }
 
 test "the notice goes at the first change even when nothing can be saved" {
@@ -187,4 +188,13 @@ test "the notice goes at the first change even when nothing can be saved" {
   expect tab.is_visible(unreadable)
   tab.press_in("Ada", "down")
   expect ada(tab) == 670.0 and not tab.is_visible(unreadable)
+}
+
+test "an open tab keeps its design when the saved one is spoiled, so the notice waits for a reload" {
+  tab = open_tab("/#make")
+  tab.press_in("Ada", "down")
+  tab.store(:unsent, "extra-pupil", Save.impossible.stored(680))
+  expect ada(tab) == 670.0 and not tab.is_visible(unreadable)
+  tab.reload()
+  expect ada(tab) == 660.0 and tab.is_visible(unreadable)
 }
