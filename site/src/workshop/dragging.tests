@@ -1,4 +1,4 @@
-import test_tabs { BrowserTab, css, open_tab }
+import test_tabs { BrowserTab, css, open_blank_tab, open_tab }
 import ../reading { numbers }
 
 with test_tabs
@@ -41,4 +41,136 @@ test "Ctrl+Z puts back a drag, and not the step before it" {
   tab.press("ctrl+z")
   tab.pointer_up()
   expect ada(tab) == 930.0
+}
+
+const sliders: List<Text> = [
+  "Above the cut", "Width of head", "Width of body", "Width of arms", "Width of legs",
+]
+
+// The three parts of Ada that can be dragged, and the scissors.
+fn grips() -> List<Text> {
+  ["Ada", css("[data-upper='0']"), css("[data-lower='0']"), "The long cut", "The short cut"]
+}
+
+// Moves the pointer to this many pixels right of a point of the window, and as many down.
+fn point_past(tab: BrowserTab, point: (F64, F64), pixels: F64) {
+  body = tab.bounding_box(css("body"))
+  tab.point_at(css("body"), point.0 - body.x + pixels, point.1 - body.y + pixels)
+}
+
+// Presses the middle of a control, and gives that point of the window.
+fn take_hold(tab: BrowserTab, control: Str) -> (F64, F64) {
+  box = tab.bounding_box(control)
+  middle = (box.x + box.width / 2.0, box.y + box.height / 2.0)
+  point_past(tab, middle, 0.0)
+  tab.pointer_down()
+  middle
+}
+
+// Ada's height and widths, where the sliders' thumbs are, the cuts, and what's saved.
+fn state_of(tab: BrowserTab) -> (List<Text>, List<Text>, List<F64>, Text?) {
+  (
+    tab.texts(css(".length")),
+    sliders.map(slider => tab.value(slider)),
+    numbers(tab, ".board-printed .piece-left svg", "viewBox"),
+    tab.stored(:unsent, "extra-pupil"),
+  )
+}
+
+// Ada is at 93 cm. Undo would give 94, and Redo 92.
+fn take_two_steps_and_undo_one(tab: BrowserTab) {
+  for _ in 0..2 { tab.press_in("Ada", "down") }
+  tab.press("ctrl+z")
+}
+
+fn expect_the_same_steps(tab: BrowserTab) {
+  expect ada(tab) == 930.0
+  tab.press("ctrl+shift+z")
+  expect ada(tab) == 920.0 and tab.is_disabled("Redo")
+  for _ in 0..2 { tab.press("ctrl+z") }
+  expect ada(tab) == 940.0 and tab.is_disabled("Undo")
+  tab.press("ctrl+shift+z")
+}
+
+test "on any slider or handle, a move that's called off leaves the design, Undo and Redo alone" {
+  set_time_limit(120s)
+  key = each("escape", "ctrl+z", "ctrl+shift+z")
+  tab = open_tab("/#make")
+  take_two_steps_and_undo_one(tab)
+  before = state_of(tab)
+  for control in sliders + grips() {
+    start = take_hold(tab, control)
+    point_past(tab, start, 50.0)
+    expect state_of(tab) != before
+
+    // A key that's held down repeats.
+    for pixels in [-50.0, 80.0] {
+      tab.press(key)
+      expect state_of(tab) == before
+      point_past(tab, start, pixels)
+      expect state_of(tab) == before
+    }
+
+    tab.pointer_up()
+    expect state_of(tab) == before
+    expect_the_same_steps(tab)
+  }
+}
+
+test "a slider that was called off keeps the focus, and its next slide is one step" {
+  tab = open_tab("/#make")
+  tab.focus("Ada")
+  point_past(tab, take_hold(tab, "Above the cut"), 50.0)
+  tab.press("escape")
+  tab.pointer_up()
+  expect tab.is_focused("Above the cut")
+
+  start = take_hold(tab, "Above the cut")
+  for pixels in [-20.0, -40.0] { point_past(tab, start, pixels) }
+  tab.pointer_up()
+  expect ada(tab) < 650.0
+  tab.press("ctrl+z")
+  expect ada(tab) == 940.0 and tab.is_disabled("Undo")
+}
+
+test "a finger's move is called off too, even if the focus is still in a field" {
+  tab = open_blank_tab()
+  tab.add_touch_screen()
+  tab.visit("/#make")
+  take_two_steps_and_undo_one(tab)
+  before = state_of(tab)
+  tab.finger_down("Above the cut", 100.0, 8.0)
+  tab.finger_move("Above the cut", 40.0, 8.0)
+  expect ada(tab) < 930.0
+  tab.press("escape")
+  tab.finger_move("Above the cut", 20.0, 8.0)
+  tab.finger_up()
+  expect state_of(tab) == before
+
+  tab.click("Name and dress")
+  tab.focus("Name")
+  tab.finger_down("Ada", 20.0, 20.0)
+  tab.finger_move("Ada", 20.0, 60.0)
+  expect ada(tab) < 930.0 and tab.is_focused("Name")
+  tab.press("ctrl+z")
+  tab.finger_up()
+  tab.focus("Ada")
+  expect_the_same_steps(tab)
+}
+
+test "a second finger on a slider doesn't keep a drag that's then called off" {
+  tab = open_blank_tab()
+  tab.add_touch_screen()
+  tab.visit("/#make")
+  take_two_steps_and_undo_one(tab)
+  before = state_of(tab)
+  tab.finger_down("Ada", 20.0, 20.0)
+  tab.finger_move("Ada", 20.0, 60.0)
+  tab.finger_down("Width of head", 100.0, 8.0, finger: 2)
+  tab.finger_move("Width of head", 40.0, 8.0, finger: 2)
+  tab.finger_up(finger: 2)
+  tab.press("escape")
+  tab.finger_up()
+  expect state_of(tab) == before
+  expect_the_same_steps(tab)
 }
