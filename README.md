@@ -7,8 +7,8 @@ A class picture is cut into three pieces. Swap the top two, and twelve children 
 - **Make your own** shows both arrangements at once. Drag pupils up and down, or drag the scissors to
   move a cut. A join that doesn't fit is ringed, with advice, and "Match the widths" hides the
   mismatched ones. You can name and dress everyone. The arrow keys move things too, five steps at a
-  time with Shift. Tab stops at one pupil, and the left and right arrows pick another. Escape cancels a
-  drag in a picture, and Ctrl+Z undoes. Your design is kept in the browser.
+  time with Shift. Tab stops at one pupil, and the left and right arrows pick another. Escape calls off
+  a drag or a slide, and Ctrl+Z undoes. Your design is kept in the browser.
 - **Print** gives a sheet to cut out and a sheet with the secret, or saves the picture as SVG.
 
 It's written in Stet, whose pages are experimental, and it has only been tried in Chromium.
@@ -64,6 +64,12 @@ The sample never replaces a saved design unless the maker is asked or told.
   it" is one step to undo.
 - When the design that would have opened can't be read, every screen says that another is shown. That
   stays, through reloads too, until the maker changes the design. It's never printed.
+
+A move that's called off leaves the design, and what can be undone and redone, as they were.
+
+- While a pointer holds a pupil, the scissors or a slider, Escape, Undo and Redo all put back just that
+  move. Until the pointer lets go, moving it changes nothing, and nor does pressing them again.
+- Leaving the window or the workshop calls a move off too, and so does a touch that's interrupted.
 
 "Solve it for me" gives a finished design, and changes only heights and widths: never a name, an outfit
 or any color. Where a color then changes at the cut, the warning shows, and "Match the colors" mends it.

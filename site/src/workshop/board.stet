@@ -26,12 +26,7 @@ pub view Board(design: Design, arrangement: Arrangement) {
     <figcaption>
       <h2>{caption}</h2><b>{head_count(design, arrangement).with_noun("head")}</b>
     </figcaption>
-    <div
-      class="board"
-      on.pointermove={dragging.follow(event)}
-      on.pointerup={dragging.release(event)}
-      on.pointercancel={dragging.interrupt(event)}
-    >
+    <div class="board" on.pointermove={dragging.follow(event)}>
       <svg
         class="picture"
         viewBox="0 0 {picture_width} {picture_height}"

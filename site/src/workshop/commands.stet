@@ -10,18 +10,20 @@ type Action = undo | redo | drop
 const commands = [
   Command { id: Action.undo, label: "Undo", keys: "mod+z" },
   Command { id: Action.redo, label: "Redo", keys: "mod+shift+z" },
-  Command { id: Action.drop, label: "Cancel the drag", keys: "escape" },
+  Command { id: Action.drop, label: "Call off the move", keys: "escape" },
 ]
 
 var listener = shortcuts.Listener()
 
+// A finger leaves the focus in a field, which mustn't keep Ctrl+Z from the move in hand.
 pub fn press(event: KeyEvent) {
-  if @listener.press(event, commands) is some(chosen) { run(chosen) }
+  heard = KeyEvent { ..event, in_text_field: event.in_text_field and not dragging.is_held }
+  if @listener.press(heard, commands) is some(chosen) { run(chosen) }
 }
 
 fn run(chosen: Action) {
-  dragging.cancel()
   match chosen {
+    _ if dragging.is_held => dragging.call_off()
     :undo => draft.step_back()
     :redo => draft.step_forward()
     :drop => {}

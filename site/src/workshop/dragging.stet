@@ -1,53 +1,87 @@
-// Turns the pointer and the arrow keys into moves of a handle.
+// Turns the pointer and the arrow keys into moves of a handle, and keeps track of the move in hand.
 import ../rules/cuts { picture_width }
 import ./draft
 import ./handles { Handle }
 
 // Moves are measured from where the drag began, so that rounding doesn't build up.
-data Drag { handle: Handle, pointer: Int, first_pixel: F64, first_position: Int }
+data Drag { handle: Handle, first_pixel: F64, first_position: Int }
 
-var drag: Drag? = none
+type Move = drag(Drag) | slide(slider_id: Text) | called_off
+
+// It lasts from a pointer's press until that pointer lets go.
+data Hold { pointer: Int, move: Move }
+
+var hold: Hold? = none
+pub live is_held = @hold is not none
+
+// A slider has this as its key, since the browser only stops sliding one that's been replaced.
+pub var slides_called_off = 0
 
 fn pixel_along(handle: Handle, event: PointerEvent) -> F64 {
   if handle.moves_sideways() { event.client_x } else { event.client_y }
 }
 
 // A second finger is ignored until the first lets go.
+fn may_take_hold(event: PointerEvent) -> Bool {
+  event.button == 0 and (@hold is none or @hold?.pointer == event.id)
+}
+
 pub fn grab(handle: Handle, event: PointerEvent) {
-  if event.button != 0 or (@drag is some(drag) and drag.pointer != event.id) { return }
+  if not may_take_hold(event) { return }
   draft.settle()
   if handle is :pupil(id) { draft.select(id) }
-  @drag = Drag {
+  drag = Drag {
     handle,
-    pointer: event.id,
     first_pixel: pixel_along(handle, event),
     first_position: handle.position(draft.current),
   }
+
+  @hold = Hold { pointer: event.id, move: :drag(drag) }
+}
+
+// The browser moves a slider itself.
+pub fn grab_slider(id: Str, event: PointerEvent) {
+  if not may_take_hold(event) { return }
+  draft.settle()
+  @hold = Hold { pointer: event.id, move: :slide(id) }
 }
 
 // The event has to come from an element that's as wide as the picture.
 pub fn follow(event: PointerEvent) {
-  held = @drag else return
-  if held.pointer != event.id { return }
+  if @hold?.pointer != event.id { return }
+  some(:drag(held)) = @hold?.move else return
   pixels = pixel_along(held.handle, event) - held.first_pixel
   distance =
     (pixels * F64(picture_width) / event.width).to_int_clamped(-picture_width, picture_width)
   draft.try_out(design => held.handle.move_to(edit design, held.first_position + distance))
 }
 
-pub fn release(event: PointerEvent) {
-  if @drag?.pointer != event.id { return }
-  @drag = none
+pub fn release(pointer: Int) {
+  if @hold?.pointer != pointer { return }
+  @hold = none
   draft.settle()
 }
 
-pub fn interrupt(event: PointerEvent) {
-  if @drag?.pointer == event.id { cancel() }
+pub fn interrupt(pointer: Int) {
+  if @hold?.pointer == pointer { cancel() }
 }
 
-// Puts back whatever is being dragged.
+// Puts back the move in hand. Its pointer then moves nothing until it has let go.
+pub fn call_off() {
+  held = @hold else return
+  if held.move is :slide(id) {
+    @slides_called_off += 1
+    Window.focus(id)
+  }
+
+  @hold = Hold { pointer: held.pointer, move: :called_off }
+  draft.abandon()
+}
+
+// The same, without waiting for the pointer to let go.
 pub fn cancel() {
-  if @drag.take() is not none { draft.abandon() }
+  call_off()
+  @hold = none
 }
 
 pub fn nudge(handle: Handle, event: KeyEvent) {

@@ -104,7 +104,7 @@ test "on any slider or handle, a move that's called off leaves the design, Undo 
     expect state_of(tab) != before
 
     // A key that's held down repeats.
-    for pixels in [-50.0, 80.0] {
+    for pixels in [-30.0, 80.0] {
       tab.press(key)
       expect state_of(tab) == before
       point_past(tab, start, pixels)

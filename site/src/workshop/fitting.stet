@@ -9,6 +9,7 @@ import ../rules/joins { Half, Join, join_at }
 import ../rules/solver { place_pupil }
 import ../units { centimeters }
 import ./draft
+import ./dragging
 
 pub view Fitting(design: Design, id: PupilId) {
   level = design.cuts.level
@@ -16,6 +17,7 @@ pub view Fitting(design: Design, id: PupilId) {
   <CloseUp design={design} id={id}/>
   <div class="sliders">
     <Slider
+      id="depth"
       label="Above the cut"
       length={design.depth(id)}
       least={design.least_depth()}
@@ -25,6 +27,7 @@ pub view Fitting(design: Design, id: PupilId) {
     />
     for part in Part.all if part != :ears {
       <Slider
+        id="width-of-{part.name}"
         label="Width of {part.name}"
         length={design.pupils[id].build.width(part)}
         least={part.narrowest()}
@@ -38,12 +41,22 @@ pub view Fitting(design: Design, id: PupilId) {
   </div>
 }
 
-// A slide that ends where it began has no on.change, so letting go settles it too.
-view Slider(label: Str, length: Int, least: Int, most: Int, step: Int = 1, on.slide: Int) {
+// A pointer's slide is kept when the pointer lets go, and a key's at once.
+view Slider(
+  id: HtmlName,
+  label: Str,
+  length: Int,
+  least: Int,
+  most: Int,
+  step: Int = 1,
+  on.slide: Int,
+) {
   <label>
     <span>{label}</span>
     <input
       type="range"
+      id={id}
+      key={dragging.slides_called_off}
       aria-label={label}
       aria-valuetext={centimeters(length)}
       min={least}
@@ -51,8 +64,8 @@ view Slider(label: Str, length: Int, least: Int, most: Int, step: Int = 1, on.sl
       step={step}
       value={length}
       on.input={on.slide(value)}
-      on.change={draft.settle()}
-      on.pointerup={draft.settle()}
+      on.change={if not dragging.is_held { draft.settle() }}
+      on.pointerdown={dragging.grab_slider(id, event)}
     />
     <span class="length">{centimeters(length)}</span>
   </label>

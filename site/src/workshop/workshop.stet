@@ -1,4 +1,5 @@
 // The screen where a maker builds their own puzzle.
+import browser
 import ./board { Board }
 import ./commands { UndoButtons }
 import ./draft
@@ -15,7 +16,7 @@ pub view Workshop() {
     }
   }
 
-  <section class="workshop">
+  <section class="workshop" on.mount={hear_letting_go()}>
     <div class="boards mat">
       <UndoButtons class="undo-buttons"/>
       <Board design={draft.current} arrangement={:printed}/>
@@ -27,4 +28,10 @@ pub view Workshop() {
     <Report design={draft.current}/>
     <Inspector design={draft.current} id={draft.selected}/>
   </section>
+}
+
+// The window hears this, since a slider may have been replaced while it was held.
+fn hear_letting_go() {
+  window.on_pointerup(event => dragging.release(event.pointer_id))
+  window.on_pointercancel(event => dragging.interrupt(event.pointer_id))
 }
