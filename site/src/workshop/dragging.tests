@@ -174,3 +174,27 @@ test "a second finger on a slider doesn't keep a drag that's then called off" {
   expect state_of(tab) == before
   expect_the_same_steps(tab)
 }
+
+// Turns the wheel where the pointer is.
+fn scroll(tab: BrowserTab, pixels: F64) {
+  top = tab.bounding_box(css("body")).y
+  tab.scroll_by(css("body"), 0.0, pixels)
+  expect tab.bounding_box(css("body")).y == top - pixels
+}
+
+// How many pixels a centimeter of the picture takes.
+fn centimeter(tab: BrowserTab) -> F64 {
+  tab.bounding_box(css(".board-printed .board")).width / 676.0
+}
+
+test "after a scroll, the pointer is where it was on Ada's head" {
+  tab = open_tab("/#make")
+  tab.resize(1400, 600)
+  ada_box = tab.bounding_box("Ada")
+  start = (ada_box.x + 20.0, ada_box.y + 30.0)
+  point_past(tab, start, 0.0)
+  tab.pointer_down()
+  scroll(tab, 40.0)
+  point_past(tab, start, 2.0)
+  expect (start.1 + 2.0 - tab.bounding_box("Ada").y - 30.0).abs() <= centimeter(tab)
+}
