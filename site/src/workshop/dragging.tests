@@ -1,5 +1,5 @@
 import test_tabs { BrowserTab, css, open_blank_tab, open_tab }
-import ../reading { numbers }
+import ../reading { drawn_top, numbers }
 
 with test_tabs
 
@@ -197,4 +197,53 @@ test "after a scroll, the pointer is where it was on Ada's head" {
   scroll(tab, 40.0)
   point_past(tab, start, 2.0)
   expect (start.1 + 2.0 - tab.bounding_box("Ada").y - 30.0).abs() <= centimeter(tab)
+}
+
+// How far down the window an edge of a grip is. The long cut makes the other edge of a half.
+fn edge_of(tab: BrowserTab, grip: Str) -> F64 {
+  box = tab.bounding_box(grip)
+  if grip == css("[data-lower='0']") { box.y + box.height } else { box.y }
+}
+
+test "whatever is held stays under the pointer, as the page scrolls either way" {
+  set_time_limit(120s)
+  (width, height) = each((1400, 600), (700, 800))
+  tab = open_tab("/#make")
+  tab.resize(width, height)
+  scroll(tab, 100.0)
+  for grip in grips().filter(it => it != "The short cut") {
+    edge = edge_of(tab, grip)
+    start = take_hold(tab, grip)
+    for index, pixels in [8.0, -20.0, 12.0] {
+      scroll(tab, pixels)
+      point_past(tab, start, F64(index))
+      expect (edge_of(tab, grip) - edge - F64(index)).abs() <= centimeter(tab)
+    }
+
+    tab.press("escape")
+    tab.pointer_up()
+  }
+}
+
+test "a scroll takes a pupil no further than the picture has room for" {
+  tab = open_tab("/#make")
+  tab.resize(1400, 400)
+  start = take_hold(tab, "Ada")
+  scroll(tab, 150.0)
+  point_past(tab, start, 1.0)
+  tab.pointer_up()
+  expect drawn_top(tab, ".board-printed", 0) == 1650.0
+}
+
+// The press gives the focus to the Ada who is in the other picture.
+test "a press in the swapped picture doesn't scroll to the printed one, or move the pupil" {
+  tab = open_tab("/#make")
+  tab.resize(700, 500)
+  scroll(tab, each(300.0, 500.0))
+  grip = css("[data-upper='0']")
+  before = tab.bounding_box(grip)
+  point_past(tab, take_hold(tab, grip), 0.25)
+  expect tab.bounding_box(grip) == before
+  tab.pointer_up()
+  expect ada(tab) == 940.0 and tab.is_focused("Ada")
 }
