@@ -71,6 +71,9 @@ A move that's called off leaves the design, and what can be undone and redone, a
   move. Until the pointer lets go, moving it changes nothing, and nor does pressing them again.
 - Leaving the window or the workshop calls a move off too, and so does a touch that's interrupted.
 
+If the page scrolls during a drag, whatever is held is under the pointer again from its next move, as far
+as the picture has room. Pressing a pupil doesn't scroll the page.
+
 "Solve it for me" gives a finished design, and changes only heights and widths: never a name, an outfit
 or any color. Where a color then changes at the cut, the warning shows, and "Match the colors" mends it.
 

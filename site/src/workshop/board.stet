@@ -1,4 +1,5 @@
 // One arrangement of the draft, with handles laid over it.
+import browser
 import icons { Icon }
 import ../art/picture { Pieces }
 import ../head_numbers { HeadNumbers }
@@ -49,11 +50,11 @@ pub view Board(design: Design, arrangement: Arrangement) {
 }
 
 // The empty handler makes the pointer stay with this element. Its moves bubble up to the board.
-view Grip(handle: Handle, children: view(), ...div) {
+view Grip(handle: Handle, picture: Arrangement, children: view(), ...div) {
   <div
     ...
     class="grip"
-    on.pointerdown={dragging.grab(handle, event)}
+    on.pointerdown={dragging.grab(handle, picture, event)}
     on.pointermove={}
     on.keydown={dragging.nudge(handle, event)}
   >
@@ -62,13 +63,22 @@ view Grip(handle: Handle, children: view(), ...div) {
 }
 
 // Pressing any part of a pupil gives the focus to the whole one, which hears the arrow keys.
-view PupilGrip(pupil: PupilId, column: Column, top: Int, height: Int, children: view(), ...div) {
+view PupilGrip(
+  pupil: PupilId,
+  picture: Arrangement,
+  column: Column,
+  top: Int,
+  height: Int,
+  children: view(),
+  ...div,
+) {
   <Grip
     ...
     handle={:pupil(pupil)}
+    picture={picture}
     class="pupil-grip"
     class.selected={draft.selected == pupil}
-    on.mousedown.prevent={focus_pupil(pupil)}
+    on.mousedown.prevent={focus_in_place(pupil)}
     style.left="{percent_across(column * column_width)}%"
     style.top="{percent_down(top)}%"
     style.height="{percent_down(height)}%"
@@ -79,11 +89,18 @@ view PupilGrip(pupil: PupilId, column: Column, top: Int, height: Int, children: 
 
 fn focus_pupil(id: PupilId) { Window.focus("pupil-{id}") }
 
+// Scrolling to the whole pupil would move the picture under the pointer, and so drag them.
+fn focus_in_place(id: PupilId) {
+  whole = document.get_element_by_id("pupil-{id}") else panic("every pupil is drawn")
+  whole.focus(prevent_scroll: true)
+}
+
 // The focus picks a pupil. So Tab stops only at the one who is picked, or it would pick all the
 // others on its way to the tools.
 view WholePupil(design: Design, id: PupilId) {
   <PupilGrip
     pupil={id}
+    picture={:printed}
     id="pupil-{id}"
     column={column_of(id)}
     top={design.pupils[id].top}
@@ -110,6 +127,7 @@ view PartedPupil(design: Design, id: PupilId) {
 
   <PupilGrip
     pupil={id}
+    picture={:swapped}
     data-upper={id}
     column={design.cuts.column_under(column_of(id), :swapped)}
     top={top}
@@ -117,6 +135,7 @@ view PartedPupil(design: Design, id: PupilId) {
   />
   <PupilGrip
     pupil={id}
+    picture={:swapped}
     data-lower={id}
     column={column_of(id)}
     top={top + depth}
@@ -174,7 +193,7 @@ view CutLines(cuts: Cuts, arrangement: Arrangement) {
 }
 
 view Scissors(handle: Handle, ...div) {
-  <Grip ... handle={handle} class="scissors" role="slider" tabindex="0">
+  <Grip ... handle={handle} picture={:printed} class="scissors" role="slider" tabindex="0">
     <Icon name={icons.scissors}/>
   </Grip>
 }

@@ -1,10 +1,11 @@
 // Turns the pointer and the arrow keys into moves of a handle, and keeps track of the move in hand.
-import ../rules/cuts { picture_width }
+import page
+import ../rules/cuts { Arrangement, picture_width }
 import ./draft
 import ./handles { Handle }
 
 // Moves are measured from where the drag began, so that rounding doesn't build up.
-data Drag { handle: Handle, first_pixel: F64, first_position: Int }
+data Drag { handle: Handle, picture: Arrangement, first_point: F64, first_position: Int }
 
 type Move = drag(Drag) | slide(slider_id: Text) | called_off
 
@@ -17,8 +18,12 @@ pub live is_held = @hold is not none
 // A slider has this as its key, since the browser only stops sliding one that's been replaced.
 pub var slides_called_off = 0
 
-fn pixel_along(handle: Handle, event: PointerEvent) -> F64 {
-  if handle.moves_sideways() { event.client_x } else { event.client_y }
+// How many millimeters down or across a picture the pointer is. The picture is measured each time,
+// since the page may have scrolled.
+fn pointer_in(handle: Handle, picture: Arrangement, event: PointerEvent) -> F64 {
+  board = page.rect(".board-{picture.name} .board") else panic("a handle is on its board")
+  pixels = if handle.moves_sideways() { event.client_x - board.x } else { event.client_y - board.y }
+  pixels * F64(picture_width) / board.width
 }
 
 // A second finger is ignored until the first lets go.
@@ -26,13 +31,14 @@ fn may_take_hold(event: PointerEvent) -> Bool {
   event.button == 0 and (@hold is none or @hold?.pointer == event.id)
 }
 
-pub fn grab(handle: Handle, event: PointerEvent) {
+pub fn grab(handle: Handle, picture: Arrangement, event: PointerEvent) {
   if not may_take_hold(event) { return }
   draft.settle()
   if handle is :pupil(id) { draft.select(id) }
   drag = Drag {
     handle,
-    first_pixel: pixel_along(handle, event),
+    picture,
+    first_point: pointer_in(handle, picture, event),
     first_position: handle.position(draft.current),
   }
 
@@ -46,13 +52,11 @@ pub fn grab_slider(id: Str, event: PointerEvent) {
   @hold = Hold { pointer: event.id, move: :slide(id) }
 }
 
-// The event has to come from an element that's as wide as the picture.
 pub fn follow(event: PointerEvent) {
   if @hold?.pointer != event.id { return }
   some(:drag(held)) = @hold?.move else return
-  pixels = pixel_along(held.handle, event) - held.first_pixel
-  distance =
-    (pixels * F64(picture_width) / event.width).to_int_clamped(-picture_width, picture_width)
+  point = pointer_in(held.handle, held.picture, event)
+  distance = (point - held.first_point).to_int_clamped(-picture_width, picture_width)
   draft.try_out(design => held.handle.move_to(edit design, held.first_position + distance))
 }
 
