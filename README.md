@@ -48,6 +48,8 @@ nobody is told to go through the ceiling. A move that mends one join may spoil t
 A draft in the workshop can have bad joins and any head count, and says so. Until it's finished, the
 other three screens show the sample class in its place. A color that changes at the cut gets a
 warning, but doesn't stop a design from being finished. Hair or skin that's under a hat there gets none.
+At a hairline, the warning may come up to 2 cm early. Trousers that meet shoes, or a sleeve that meets a
+hand, get none, since that's where those colors change anyway.
 
 A finished design never cuts a topknot, which is whatever sticks up from a head: a bow, a bun, a crown,
 a tuft or a hat's bobble. The rest of a bobble hat comes 18 cm down the head, and can be cut as hair is.
@@ -127,8 +129,10 @@ Tests of "many designs" draw their cuts, heights, widths and looks at random (ra
   it. Each move is also tried at every pair of heights in whole centimeters, for three levels of the long
   cut (workshop/findings.tests). The advice alone often won't finish a whole design.
 - **The colors.** For many designs, the warning and "Match the colors" agree with a plain model
-  (colors.tests). The warning about a hat has examples. The depths at which each color shows aren't read
-  back from the drawing.
+  (colors.tests). The warning about a hat has examples.
+- **Each color is drawn where the warning takes it to be.** Hair, skin, sweater, trousers and shoes are read
+  back from the SVG's fills, at every millimeter that a finished design can cut, for all nine hairdos at
+  three widths (art/child.tests).
 - **Each printed sheet takes one page,** sideways, in Chromium's PDF for A4 and for Letter, even with the
   longest names (test/sheets.py).
 - **A design outlasts a crash.** Four kinds of change are still there when Chromium is killed three
