@@ -175,6 +175,28 @@ test "a second finger on a slider doesn't keep a drag that's then called off" {
   expect_the_same_steps(tab)
 }
 
+test "a slide is called off by an interrupted touch, or by leaving the workshop" {
+  tab = open_blank_tab()
+  tab.add_touch_screen()
+  tab.visit("/")
+  tab.click("Make your own")
+  take_two_steps_and_undo_one(tab)
+  before = state_of(tab)
+  tab.finger_down("Above the cut", 100.0, 8.0)
+  tab.finger_move("Above the cut", 40.0, 8.0)
+  expect ada(tab) < 930.0
+  if each(true, false) {
+    tab.cancel_touch()
+  } else {
+    tab.back()
+    tab.finger_up()
+    tab.forward()
+  }
+
+  expect state_of(tab) == before
+  expect_the_same_steps(tab)
+}
+
 // Turns the wheel where the pointer is.
 fn scroll(tab: BrowserTab, pixels: F64) {
   top = tab.bounding_box(css("body")).y
