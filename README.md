@@ -19,11 +19,6 @@ It's written in Stet, whose pages are experimental, and it has only been tried i
     stet prove          # proves the claims
     stet release        # writes the site to site/dist
 
-## Open questions
-
-- **Should the advice lead to a finished design?** It looks at one join at a time, so a maker who always
-  mends the first in the list can go round in circles. It could steer toward the suggested heights.
-
 ## The rules
 
 1. Both arrangements use exactly the same three pieces, with nothing redrawn.
@@ -39,11 +34,13 @@ The page adds two rules of its own. In a finished design, each of the thirteen c
 - is from 3 to 18 cm shorter than a printed one, so everyone lends something.
 - keeps at least 1 cm of the eyes and at least 1 cm of the mouth, adding together what's above the cut
   and what's below. Measured down from the top of the head, the eyes run from 23 to 28 cm and the mouth
-  from 35 to 41 cm, whichever face is chosen. Eyebrows and glasses don't count.
+  from 35 to 41 cm, whichever face is chosen. Eyebrows and glasses don't count. A winking eye may show
+  less than 1 cm, so long as the other eye has it. A finished child may lack a nose or ears.
 
 A join that doesn't fit gets one piece of advice. The sliver comes first, then a part that nothing
 meets, then missing eyes or a missing mouth, and widths last. It names only moves that can help, so
-nobody is told to go through the ceiling. A move that mends one join may spoil that pupil's other one.
+nobody is told to go through the ceiling. Advice looks at one join at a time, and may not lead to a
+finished design: a move that mends one join may spoil that pupil's other one.
 
 A draft in the workshop can have bad joins and any head count, and says so. Until it's finished, the
 other three screens show the sample class in its place. A color that changes at the cut gets a
@@ -70,7 +67,7 @@ The sample never replaces a saved design unless the maker is asked or told.
 A move that's called off leaves the design, and what can be undone and redone, as they were.
 
 - While a pointer holds a pupil, the scissors or a slider, Escape, Undo and Redo all put back just that
-  move. Until the pointer lets go, moving it changes nothing, and nor does pressing them again.
+  move. Until the pointer lets go, neither moving it nor pressing one of those again changes anything.
 - Leaving the window or the workshop calls a move off too, and so does a touch that's interrupted.
 
 If the page scrolls during a drag, whatever is held is under the pointer again from its next move, as far
@@ -108,8 +105,11 @@ things lie on the paper, without the code that finds faults or counts heads.
 - In a finished design, twelve different pupils each lend from 3 to 18 cm, from just above where they're
   cut, and their slivers stack up to exactly the height of the extra child (slivers.stet).
 
-The proofs stop at the model. They take the parts' depths and curves in body.stet as given, and say
-nothing of what a screen draws, or of which function a button calls. A claim about a function covers
+One claim is about the page: the function that brings back the sample is only ever called after a yes to
+a question (app.stet). The question's words, and that no other button loses the class, are only tested.
+
+The other proofs stop at the model. They take the parts' depths and curves in body.stet as given, and
+say nothing of what a screen draws, or of which function a button calls. A claim about a function covers
 the calls that return, so that nothing panics is only tested.
 
 ## What's only tested
@@ -137,6 +137,10 @@ Tests of "many designs" draw their cuts, heights, widths and looks at random (ra
   longest names (test/sheets.py).
 - **A design outlasts a crash.** Four kinds of change are still there when Chromium is killed three
   seconds later (test/crash.py).
+- **An unreadable design gets its notice,** for every pair of a latest and an earlier save that's good,
+  absent, or spoiled in one of three ways (workshop/draft.tests).
+- **A move can be called off,** by each key, on all five sliders, both scissors and a pupil in either
+  picture. A pupil and the long cut stay under the pointer through a scroll (workshop/dragging.tests).
 - **The keyboard alone** can pick each pupil and get to their tools (workshop/board.tests).
 - The figures in the explanation, dragging, touch, keys, undo and saving, by examples.
 
