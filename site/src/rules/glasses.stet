@@ -11,6 +11,7 @@ pub fn with_cut_glasses(design: Design) -> List<PupilId> {
     pupil = design.pupils[id]
     result.has(id) == (pupil.look.face == :glasses and 200 < design.cuts.level - pupil.top < 310)
   }
+
   claim every place in 1..result.size { result[place - 1] < result[place] }
 
   var found = List<PupilId>()
