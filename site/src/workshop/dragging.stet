@@ -70,22 +70,19 @@ pub fn interrupt(pointer: Int) {
   if @hold?.pointer == pointer { cancel() }
 }
 
-// Puts back the move in hand. Its pointer then moves nothing until it has let go.
-pub fn call_off() {
-  held = @hold else return
-  if held.move is :slide(id) {
-    @slides_called_off += 1
-    Window.focus(id)
-  }
-
-  @hold = Hold { pointer: held.pointer, move: :called_off }
+// Puts back the move in hand, and forgets its pointer.
+pub fn cancel() {
+  held = @hold.take() else return
+  if held.move is :slide(_) { @slides_called_off += 1 }
   draft.abandon()
 }
 
-// The same, without waiting for the pointer to let go.
-pub fn cancel() {
-  call_off()
-  @hold = none
+// The same for a key. The pointer is still down, and moves nothing until it has let go.
+pub fn call_off() {
+  held = copy @hold else return
+  cancel()
+  @hold = Hold { pointer: held.pointer, move: :called_off }
+  if held.move is :slide(id) { Window.focus(id) }
 }
 
 pub fn nudge(handle: Handle, event: KeyEvent) {
