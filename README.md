@@ -6,9 +6,11 @@ A class picture is cut into three pieces. Swap the top two, and twelve children 
 - **How it works** takes a sliver from each child, and stacks the slivers into a thirteenth.
 - **Make your own** shows both arrangements at once. Drag pupils up and down, or drag the scissors to
   move a cut. A join that doesn't fit is ringed, with advice, and "Match the widths" hides the
-  mismatched ones. You can name and dress everyone. The arrow keys move things too, five steps at a
-  time with Shift. Tab stops at one pupil, and the left and right arrows pick another. Escape calls off
-  a drag or a slide, and Ctrl+Z undoes. Your design is kept in the browser.
+  mismatched ones. A shaded band shows where the picked pupil can stand. Pin the pupils you like, and
+  "Finish from here" moves the others as little as it can. You can name and dress everyone. The arrow
+  keys move things too, five steps at a time with Shift. Tab stops at one pupil, and the left and right
+  arrows pick another. Escape calls off a drag or a slide, and Ctrl+Z undoes. Your design is kept in the
+  browser.
 - **Print** gives a sheet to cut out and a sheet with the secret, or saves the picture as SVG.
 
 It's written in Stet, whose pages are experimental, and it has only been tried in Chromium.
@@ -40,7 +42,8 @@ The page adds two rules of its own. In a finished design, each of the thirteen c
 A join that doesn't fit gets one piece of advice. The sliver comes first, then a part that nothing
 meets, then missing eyes or a missing mouth, and widths last. It names only moves that can help, so
 nobody is told to go through the ceiling. Advice looks at one join at a time, and may not lead to a
-finished design: a move that mends one join may spoil that pupil's other one.
+finished design: a move that mends one join may spoil that pupil's other one. It takes no notice of pins.
+The list of bad joins shows every row, and has no scrolling of its own.
 
 A draft in the workshop can have bad joins and any head count, and says so. Until it's finished, the
 other three screens show the sample class in its place. A color that changes at the cut gets a
@@ -54,6 +57,42 @@ If it then meets hair, that gets a warning too. A hat that loses its brim gets n
 
 A finished design may also cut a pair of glasses. Each pupil in glasses who has more than 20 cm and less
 than 31 cm above the long cut gets a warning, in printed order.
+
+### Pins, the band and finishing
+
+Heights here are whole centimeters above the long cut, within the picture's room. These must always hold:
+
+- A pinned pupil never moves, except by Undo, Redo or bringing back the sample.
+- The band tells the truth: pin a pupil inside it and the design can be finished, and outside it, it can't.
+- Whenever the pins allow a finished design, both finishing buttons give one, and change only heights
+  and widths.
+
+**A pin** keeps a pupil's place in the picture, so moving the long cut changes how much of them is above
+it. Their "Above the cut" is disabled. They can still be picked, dressed and widened, and "Start from a
+row" still gives them the usual widths. Pinning or unpinning is one step to undo, and is saved. A pin
+shows in both workshop pictures, on each half of a pupil who is parted, and nowhere else. The sample and
+older designs have none, and the page never unpins anyone to make a design work.
+
+**The band** is every height that some finished design gives the picked pupil, with these cuts and the
+other pinned pupils where they are. Widths may change, and their own pin is ignored. It's shaded where
+the top of their head may go in the printed picture, and given in words under the sliders.
+
+**"Finish from here"** gives the finished design that keeps the pins and cuts, and costs least. The cost
+is the centimeters that all pupils move in the picture, even while clear of the cut, plus 5 for each of
+the thirteen children left with under 2 cm of eyes or of mouth. A tie goes to the fewest centimeters in
+all from the usual heights, which are those that solving gives with no pins. If that ties too, the first
+pupil to differ, in printed order, stands lower. It then matches the widths, and is one step to undo.
+
+The page lists who it moved, in printed order, until the design next changes or the page is reloaded.
+Redo doesn't bring the list back, but calling off a move does. If nobody moved, there's no list.
+
+**"Solve it for me"** picks in the same way, but measures the moves from the usual heights, and lists
+none. Both finishing buttons are disabled in a finished design. "Use the suggested height" moves only the
+picked pupil, to where solving would put them, and is disabled if they're pinned.
+
+**If no finished design keeps the pins,** those three buttons are disabled, and the page says so above
+the bad joins. It names the first pupil, in printed order, whose pin can't work even alone. Otherwise it
+names the first pair that can't work together, ordered by its earlier pupil and then its later.
 
 ### Keeping the maker's work
 
@@ -73,8 +112,8 @@ A move that's called off leaves the design, and what can be undone and redone, a
 If the page scrolls during a drag, whatever is held is under the pointer again from its next move, as far
 as the picture has room. Pressing a pupil doesn't scroll the page.
 
-"Solve it for me" gives a finished design, and changes only heights and widths: never a name, an outfit
-or any color. Where a color then changes at the cut, the warning shows, and "Match the colors" mends it.
+Finishing and solving change only heights and widths: never a name, an outfit, a pin or any color.
+Where a color then changes at the cut, the warning shows, and "Match the colors" mends it.
 
 ## What's proved
 
