@@ -10,10 +10,14 @@ data Drag { handle: Handle, picture: Arrangement, first_point: F64, first_positi
 type Move = drag(Drag) | slide(slider_id: Text) | called_off
 
 // It lasts from a pointer's press until that pointer lets go.
-data Hold { pointer: Int, move: Move }
+data Hold { pointer: Int, move: Move, workshop_height: F64 }
 
 var hold: Hold? = none
 pub live is_held = @hold is not none
+
+// If the workshop shrank with its list of bad joins, the page could scroll under the pointer, and
+// so drag whatever is held. It keeps at least this many pixels until the pointer lets go.
+pub live least_height = @hold?.workshop_height else 0.0
 
 // A slider has this as its key, since the browser only stops sliding one that's been replaced.
 pub var slides_called_off = 0
@@ -31,6 +35,11 @@ fn may_take_hold(event: PointerEvent) -> Bool {
   event.button == 0 and (@hold is none or @hold?.pointer == event.id)
 }
 
+fn start_move(pointer: Int, take move: Move) {
+  workshop = page.rect(".workshop") else panic("whatever can be held is in the workshop")
+  @hold = Hold { pointer, move, workshop_height: workshop.height }
+}
+
 pub fn grab(handle: Handle, picture: Arrangement, event: PointerEvent) {
   if not may_take_hold(event) { return }
   draft.settle()
@@ -42,14 +51,14 @@ pub fn grab(handle: Handle, picture: Arrangement, event: PointerEvent) {
     first_position: handle.position(draft.current),
   }
 
-  @hold = Hold { pointer: event.id, move: :drag(drag) }
+  start_move(event.id, :drag(drag))
 }
 
 // The browser moves a slider itself.
 pub fn grab_slider(id: Str, event: PointerEvent) {
   if not may_take_hold(event) { return }
   draft.settle()
-  @hold = Hold { pointer: event.id, move: :slide(id) }
+  start_move(event.id, :slide(id))
 }
 
 pub fn follow(event: PointerEvent) {
@@ -81,7 +90,7 @@ pub fn cancel() {
 pub fn call_off() {
   held = copy @hold else return
   cancel()
-  @hold = Hold { pointer: held.pointer, move: :called_off }
+  @hold = Hold { ..held, move: :called_off }
   if held.move is :slide(id) { Window.focus(id) }
 }
 

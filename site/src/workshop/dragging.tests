@@ -269,3 +269,21 @@ test "a press in the swapped picture doesn't scroll to the printed one, or move 
   tab.pointer_up()
   expect ada(tab) == 940.0 and tab.is_focused("Ada")
 }
+
+// Were the page to get shorter, it would scroll, and take the picture from under the pointer.
+test "a drag that shortens the list of bad joins doesn't scroll the page" {
+  tab = open_tab("/#make")
+  tab.resize(1400, 900)
+  tab.click("Start from a row")
+  tab.scroll_by(css("body"), 0.0, 2000.0)
+  board = tab.bounding_box(css(".board-printed .board"))
+  start = take_hold(tab, "Juno")
+  for _ in 0..2 {
+    point_past(tab, start, -5.0 * centimeter(tab))
+    expect tab.count(css(".report li")) == 12
+    expect tab.bounding_box(css(".board-printed .board")) == board
+  }
+
+  tab.pointer_up()
+  expect tab.value("Above the cut") == "700"
+}

@@ -3,7 +3,7 @@
 h2 { font-size: 1.3rem }
 p { margin: 0 }
 
-ul { max-height: 14rem; margin: 0; padding: 0; overflow-y: auto; list-style: none }
+ul { margin: 0; padding: 0; list-style: none }
 li + li { border-top: 1px solid var(--border) }
 
 li button {

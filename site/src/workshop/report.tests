@@ -249,3 +249,16 @@ test "a design that was saved with a child who has no eyes opens unchanged, as a
   tab.reload()
   expect tab.is_visible(finished) and tab.value("Above the cut") == "240"
 }
+
+test "all thirteen bad joins show whole, in a wide window and on a phone" {
+  tab = open_tab("/#make")
+  tab.resize(each(1400, 390), 800)
+  tab.click("Start from a row")
+  expect tab.count(css(".report li")) == 13
+  last_row = tab.bounding_box(css(".report li:last-child"))
+  for holder in [".report ul", ".report", ".workshop"] {
+    box = tab.bounding_box(css(holder))
+    expect last_row.y + last_row.height <= box.y + box.height
+    expect not tab.overflows_horizontally(css(holder))
+  }
+}
