@@ -78,6 +78,7 @@ spec fn only_colors_differ(before: Design, after: Design) -> Bool {
     (was, now) = (before.pupils[id], after.pupils[id])
     was.name == now.name
       and was.top == now.top
+      and was.is_pinned == now.is_pinned
       and was.build == now.build
       and was.look.hairdo == now.look.hairdo
       and was.look.face == now.look.face

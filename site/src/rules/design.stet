@@ -19,7 +19,10 @@ pub type PupilId = Int where 0 <= it < pupil_count
 pub type Top = Int where highest_top <= it <= lowest_top
 
 // `top` is how far the top of the head is below the top of the picture.
-pub data Pupil is Json { name: Text, top: Top, build: Build, look: Look }
+pub data Pupil { name: Text, top: Top, build: Build, look: Look, is_pinned: Bool = false }
+
+// A design with no pins is saved just as it was before there were any.
+pub Pupil is Json { omits_defaults = true }
 
 pub data Design is Json { title: Text, cuts: Cuts, pupils: [Pupil; 12] }
 
@@ -48,9 +51,19 @@ pub fn Design.depth(self, id: PupilId) -> Depth {
 pub fn Design.least_depth(self) -> Depth { max(@cuts.level - lowest_top, 0) }
 pub fn Design.greatest_depth(self) -> Depth { min(@cuts.level - highest_top, pupil_height) }
 
-// Moves a pupil up or down, as far as the picture has room for.
+// Moves a pupil up or down, as far as the picture has room for, unless they're pinned.
 pub fn Design.move_pupil(edit self, id: PupilId, top: Int) {
-  @pupils[id].top = top.clamp(highest_top, lowest_top)
+  claim keeps_the_pins(old self, self)
+
+  if not @pupils[id].is_pinned { @pupils[id].top = top.clamp(highest_top, lowest_top) }
+}
+
+// The same pupils are pinned, and each of them is at the same place in the picture.
+pub spec fn keeps_the_pins(before: Design, after: Design) -> Bool {
+  every id: PupilId {
+    (was, now) = (before.pupils[id], after.pupils[id])
+    was.is_pinned == now.is_pinned and (not was.is_pinned or was.top == now.top)
+  }
 }
 
 // The swap puts the empty top on one pupil, that pupil's top on a second, and so on until the last

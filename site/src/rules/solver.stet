@@ -1,7 +1,7 @@
 // Finishes a design for a maker who is stuck.
 import ./body { Part, pupil_height, usual_build }
 import ./cuts { Column }
-import ./design { Design, PupilId, chain, pupil_count, pupil_in }
+import ./design { Design, PupilId, chain, keeps_the_pins, pupil_count, pupil_in }
 import ./joins { join_at }
 import ./puzzle { is_finished }
 import ./widths { match_widths }
@@ -21,10 +21,11 @@ pub fn place_pupil(edit design: Design, id: PupilId) {
   design.move_pupil(id, design.cuts.level - staircase[place])
 }
 
-// The opposite of solving. Everyone stands level, at their usual widths, and is cut through the
-// middle.
+// The opposite of solving. Everyone has their usual widths, and whoever isn't pinned stands level,
+// and is cut through the middle.
 pub fn line_up(edit design: Design) {
   claim design.cuts == old design.cuts and is_the_same_class(old design, design)
+  claim keeps_the_pins(old design, design)
 
   for id in 0..pupil_count {
     design.move_pupil(id, design.cuts.level - pupil_height / 2)

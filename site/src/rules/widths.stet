@@ -1,12 +1,12 @@
 // Hides mismatched joins, by making the parts that are cut a little wider or narrower.
 import ./body { Part }
 import ./cuts { Arrangement, Column }
-import ./design { Design, PupilId, pupil_count }
+import ./design { Design, Pupil, PupilId, keeps_the_pins, pupil_count }
 import ./joins { join_at }
 
 // Adjusts widths until every part that meets its like at the cut is a perfect fit.
 pub fn match_widths(edit design: Design) {
-  claim only_widths_differ(old design, design)
+  claim only_widths_differ(old design, design) and keeps_the_pins(old design, design)
   claim every part: Part { cuts_agree(design, part) }
   claim every arrangement: Arrangement {
     every column: Column {
@@ -90,11 +90,11 @@ spec fn cuts_agree(design: Design, part: Part) -> Bool {
   }
 }
 
-// Nobody has been moved or dressed differently, and a part that isn't cut has kept its width.
+// Nobody has been moved, pinned or dressed, and a part that isn't cut has kept its width.
 spec fn only_widths_differ(before: Design, after: Design) -> Bool {
   before.title == after.title and before.cuts == after.cuts and every id: PupilId {
     (was, now) = (before.pupils[id], after.pupils[id])
-    was.name == now.name and was.top == now.top and was.look == now.look and every part: Part {
+    Pupil { ..now, build: was.build } == was and every part: Part {
       part.is_cut_at(before.depth(id)) or was.build.width(part) == now.build.width(part)
     }
   }

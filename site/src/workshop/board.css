@@ -19,6 +19,27 @@ figcaption b { color: var(--pencil) }
 .pupil-grip.selected { box-shadow: 0 0 0 2px #2563eb }
 .pupil-grip:focus-visible { outline: 4px solid #2563eb; outline-offset: 0 }
 
+.pupil-grip.pinned { cursor: pointer }
+
+.pin {
+  position: absolute;
+  top: -0.6em;
+  right: -0.3em;
+  display: grid;
+  place-items: center;
+  width: 1.5em;
+  height: 1.5em;
+  border-radius: 50%;
+  background: var(--ink);
+  box-shadow: 0 0 0 1px var(--chalk);
+  color: var(--chalk);
+  font-size: clamp(0.5rem, 1.8cqi, 0.85rem);
+  pointer-events: none;
+}
+
+/* A lower half is pinned by the feet, which leaves its join in sight. */
+[data-lower] .pin { top: auto; bottom: -0.6em }
+
 .name-tag {
   position: absolute;
   top: calc(100% + 3px);

@@ -69,6 +69,7 @@ view PupilGrip(
   column: Column,
   top: Int,
   height: Int,
+  is_pinned: Bool,
   children: view(),
   ...div,
 ) {
@@ -78,11 +79,13 @@ view PupilGrip(
     picture={picture}
     class="pupil-grip"
     class.selected={draft.selected == pupil}
+    class.pinned={is_pinned}
     on.mousedown.prevent={focus_in_place(pupil)}
     style.left="{percent_across(column * column_width)}%"
     style.top="{percent_down(top)}%"
     style.height="{percent_down(height)}%"
   >
+    if is_pinned and height > 0 { <span class="pin"><Icon name={icons.pin}/></span> }
     children()
   </Grip>
 }
@@ -105,10 +108,12 @@ view WholePupil(design: Design, id: PupilId) {
     column={column_of(id)}
     top={design.pupils[id].top}
     height={pupil_height}
+    is_pinned={design.pupils[id].is_pinned}
     role="slider"
     tabindex={if draft.selected == id { 0 } else { -1 }}
     aria-label={design.name_of(id)}
     aria-orientation="vertical"
+    aria-readonly={design.pupils[id].is_pinned}
     aria-valuemin="0"
     aria-valuemax={pupil_height}
     aria-valuenow={design.depth(id)}
@@ -132,6 +137,7 @@ view PartedPupil(design: Design, id: PupilId) {
     column={design.cuts.column_under(column_of(id), :swapped)}
     top={top}
     height={depth}
+    is_pinned={design.pupils[id].is_pinned}
   />
   <PupilGrip
     pupil={id}
@@ -140,6 +146,7 @@ view PartedPupil(design: Design, id: PupilId) {
     column={column_of(id)}
     top={top + depth}
     height={pupil_height - depth}
+    is_pinned={design.pupils[id].is_pinned}
   />
 }
 

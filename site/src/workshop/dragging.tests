@@ -1,5 +1,6 @@
 import test_tabs { BrowserTab, css, open_blank_tab, open_tab }
 import ../reading { drawn_top, numbers }
+import ./maker { point_past, take_hold }
 
 with test_tabs
 
@@ -50,21 +51,6 @@ const sliders: List<Text> = [
 // The three parts of Ada that can be dragged, and the scissors.
 fn grips() -> List<Text> {
   ["Ada", css("[data-upper='0']"), css("[data-lower='0']"), "The long cut", "The short cut"]
-}
-
-// Moves the pointer to this many pixels right of a point of the window, and as many down.
-fn point_past(tab: BrowserTab, point: (F64, F64), pixels: F64) {
-  body = tab.bounding_box(css("body"))
-  tab.point_at(css("body"), point.0 - body.x + pixels, point.1 - body.y + pixels)
-}
-
-// Presses the middle of a control, and gives that point of the window.
-fn take_hold(tab: BrowserTab, control: Str) -> (F64, F64) {
-  box = tab.bounding_box(control)
-  middle = (box.x + box.width / 2.0, box.y + box.height / 2.0)
-  point_past(tab, middle, 0.0)
-  tab.pointer_down()
-  middle
 }
 
 // Ada's height and widths, where the sliders' thumbs are, the cuts, and what's saved.

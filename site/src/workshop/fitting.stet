@@ -12,7 +12,7 @@ import ./draft
 import ./dragging
 
 pub view Fitting(design: Design, id: PupilId) {
-  level = design.cuts.level
+  (level, is_pinned) = (design.cuts.level, design.pupils[id].is_pinned)
 
   <CloseUp design={design} id={id}/>
   <div class="sliders">
@@ -23,6 +23,7 @@ pub view Fitting(design: Design, id: PupilId) {
       least={design.least_depth()}
       most={design.greatest_depth()}
       step={10}
+      disabled={is_pinned}
       on.slide={draft.try_out(it => it.move_pupil(id, level - value))}
     />
     for part in Part.all if part != :ears {
@@ -35,9 +36,23 @@ pub view Fitting(design: Design, id: PupilId) {
         on.slide={draft.try_out(it => it.pupils[id].build.set_width(part, value))}
       />
     }
-    <button class="small" on.click={draft.change(it => place_pupil(edit it, id))}>
-      "Use the suggested height"
-    </button>
+    <div class="row">
+      <label>
+        <input
+          type="checkbox"
+          checked={is_pinned}
+          on.change={draft.change(it => it.pupils[id].is_pinned = checked)}
+        />
+        "Pin this height"
+      </label>
+      <button
+        class="small"
+        disabled={is_pinned}
+        on.click={draft.change(it => place_pupil(edit it, id))}
+      >
+        "Use the suggested height"
+      </button>
+    </div>
   </div>
 }
 
@@ -49,9 +64,10 @@ view Slider(
   least: Int,
   most: Int,
   step: Int = 1,
+  disabled: Bool = false,
   on.slide: Int,
 ) {
-  <label>
+  <label class="slider">
     <span>{label}</span>
     <input
       type="range"
@@ -62,6 +78,7 @@ view Slider(
       min={least}
       max={most}
       step={step}
+      disabled={disabled}
       value={length}
       on.input={on.slide(value)}
       on.change={if not dragging.is_held { draft.settle() }}

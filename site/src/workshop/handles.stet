@@ -1,6 +1,6 @@
 // The things in a picture that can be dragged, or moved with the arrow keys.
 import ../rules/cuts { column_count, column_width, highest_level, lowest_level }
-import ../rules/design { Design, PupilId }
+import ../rules/design { Design, PupilId, keeps_the_pins }
 
 pub type Handle = pupil(PupilId) | long_cut | short_cut
 
@@ -23,6 +23,8 @@ pub fn Handle.position(self, design: Design) -> Int {
 
 // Moves it to the nearest place that it can go.
 pub fn Handle.move_to(self, edit design: Design, position: Int) {
+  claim keeps_the_pins(old design, design)
+
   steps = (position + @step() / 2).floor_div(@step())
   match self {
     :pupil(id) => design.move_pupil(id, steps * @step())

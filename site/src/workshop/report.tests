@@ -1,6 +1,7 @@
 import json
 import test_tabs { BrowserTab, css, open_tab }
 import ../reading { drawn_top, numbers }
+import ./maker { nudge, put }
 
 with test_tabs
 
@@ -11,17 +12,6 @@ const no_eyes = "Esme on Lola. This child is missing the eyes. Raise Esme, or lo
 
 // The sample class with Esme at 23 cm, as an earlier version of the page saved it.
 const saved_with_no_eyes: Str = embed "no_eyes.json"
-
-fn nudge(tab: BrowserTab, handle: Str, key: Str, times: Int = 1) {
-  for _ in 0..times { tab.press_in(handle, key) }
-}
-
-// Leaves this many centimeters of a pupil above the cut.
-fn put(tab: BrowserTab, pupil: Str, centimeters: Int) {
-  tab.focus(pupil)
-  tab.type("Above the cut", "{10 * centimeters}")
-  tab.focus(pupil)
-}
 
 test "a mismatch is found, ringed and hidden, and then the trick uses the new design" {
   tab = open_tab("/#make")

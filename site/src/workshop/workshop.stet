@@ -16,7 +16,11 @@ pub view Workshop() {
     }
   }
 
-  <section class="workshop" style.min-height="{dragging.least_height}px" on.mount={hear_letting_go()}>
+  <section
+    class="workshop"
+    style.min-height="{dragging.least_height}px"
+    on.mount={hear_letting_go()}
+  >
     <div class="boards mat">
       <UndoButtons class="undo-buttons"/>
       <Board design={draft.current} arrangement={:printed}/>

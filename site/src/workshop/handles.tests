@@ -1,0 +1,121 @@
+// Pins, and the moves that they stop.
+import test_tabs { BrowserTab, css, open_tab, wait }
+import ../reading { drawn_top }
+import ./maker { heights, nudge, pin, pinned, point_past, sample_heights, take_hold, unpin }
+
+with test_tabs
+
+test "a pin shows in both pictures, is one step to undo, and is saved" {
+  tab = open_tab("/#make")
+  expect tab.count(css(".pin")) == 0
+  pin(tab, "Cleo")
+  expect pinned(tab) == ["Cleo"] and tab.count(css(".board-swapped .pin")) == 2
+  expect tab.is_visible(css("[data-upper='2'] .pin"))
+    and tab.is_visible(css("[data-lower='2'] .pin"))
+  tab.press("ctrl+z")
+  expect pinned(tab) == [] and not tab.is_checked("Pin this height") and tab.is_disabled("Undo")
+  tab.click("Redo")
+  tab.reload()
+  expect pinned(tab) == ["Cleo"]
+
+  unpin(tab, "Cleo")
+  tab.click("Undo")
+  expect pinned(tab) == ["Cleo"] and tab.is_disabled("Undo")
+  tab.click("Redo")
+  tab.reload()
+  expect pinned(tab) == []
+}
+
+test "a pupil who is clear of the cut has one pin in the swapped picture" {
+  tab = open_tab("/#make")
+  nudge(tab, "Kit", "shift+up", times: 2)
+  pin(tab, "Kit")
+  expect tab.count(css(".board-swapped .pin")) == 1
+    and tab.is_visible(css("[data-upper='10'] .pin"))
+}
+
+test "drags, keys and the slider leave a pinned pupil where they are, and add no step" {
+  tab = open_tab("/#make")
+  pin(tab, "Ben")
+  for control in ["Ben", css("[data-upper='1']"), css("[data-lower='1']"), "Above the cut"] {
+    point_past(tab, take_hold(tab, control), 50.0)
+    expect heights(tab) == sample_heights
+    tab.pointer_up()
+  }
+
+  for key in ["up", "down", "shift+up"] {
+    nudge(tab, "Ben", key)
+    expect heights(tab) == sample_heights
+  }
+
+  expect tab.is_disabled("Above the cut") and tab.value("Above the cut") == "50"
+  expect tab.is_disabled("Use the suggested height")
+  tab.click("Undo")
+  expect pinned(tab) == [] and tab.is_disabled("Undo")
+}
+
+test "a pinned pupil keeps their place as the cuts move, and can be widened and dressed" {
+  tab = open_tab("/#make")
+  pin(tab, "Ben")
+  nudge(tab, "The long cut", "down", times: 4)
+  nudge(tab, "The short cut", "right")
+  expect drawn_top(tab, ".board-printed", 1) == 1550.0 and tab.value("Above the cut") == "90"
+
+  tab.type("Width of head", "400")
+  tab.click("Name and dress")
+  tab.type("Name", "Zed")
+  tab.reload()
+  tab.focus("Zed")
+  expect pinned(tab) == ["Zed"] and tab.value("Width of head") == "400"
+}
+
+test "a row leaves a pinned pupil out" {
+  tab = open_tab("/#make")
+  pin(tab, "Kit")
+  tab.click("Start from a row")
+  tab.reload()
+  expect pinned(tab) == ["Kit"]
+  expect heights(tab) == [65, 65, 65, 65, 65, 65, 65, 65, 65, 65, 124, 65]
+}
+
+// The markup of the other three screens, and the saved picture.
+fn all_but_the_workshop(tab: BrowserTab) -> List<Text> {
+  var seen = List<Text>()
+  for screen in ["The trick", "How it works", "Print"] {
+    tab.click(screen)
+    seen.push("{tab.count(css("main *"))} elements: {tab.screen()}")
+  }
+
+  tab.click("Save the picture as SVG")
+  wait(1s)
+  file = tab.downloads().last() else panic("nothing was saved")
+  seen.push(file.text())
+  tab.click("Make your own")
+  seen
+}
+
+test "twelve pins show nowhere else, and go when the sample comes back" {
+  set_time_limit(120s)
+  tab = open_tab("/#make")
+  before = all_but_the_workshop(tab)
+  names = tab.texts(css(".name-tag"))
+  for name in names { pin(tab, name) }
+  expect tab.is_visible("Finished! Every join fits.")
+  expect all_but_the_workshop(tab) == before
+
+  tab.click("Back to the sample")
+  expect pinned(tab) == names
+  tab.click("Replace it")
+  expect pinned(tab) == []
+  tab.click("Undo")
+  expect pinned(tab) == names
+}
+
+const saved_before_pins: Str = embed "no_eyes.json"
+
+test "a design that was saved before there were pins opens with none, and no notice" {
+  tab = open_tab("/#make")
+  tab.store(each(:unsent, :local), "extra-pupil", saved_before_pins)
+  tab.reload()
+  expect heights(tab)[4] == 23 and pinned(tab) == [] and tab.count(css(".alert")) == 0
+}

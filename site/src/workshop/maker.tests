@@ -1,0 +1,54 @@
+// What a maker does and sees in the workshop, for tests to share.
+import test_tabs { BrowserTab, css }
+import ../reading { numbers }
+
+pub const sample_heights: List<Int> = [94, 5, 60, 114, 26, 84, 48, 104, 14, 72, 124, 38]
+
+pub fn nudge(tab: BrowserTab, handle: Str, key: Str, times: Int = 1) {
+  for _ in 0..times { tab.press_in(handle, key) }
+}
+
+// Leaves this many centimeters of a pupil above the cut.
+pub fn put(tab: BrowserTab, pupil: Str, centimeters: Int) {
+  tab.focus(pupil)
+  tab.type("Above the cut", "{10 * centimeters}")
+  tab.focus(pupil)
+}
+
+// Moves the pointer to this many pixels right of a point of the window, and as many down.
+pub fn point_past(tab: BrowserTab, point: (F64, F64), pixels: F64) {
+  body = tab.bounding_box(css("body"))
+  tab.point_at(css("body"), point.0 - body.x + pixels, point.1 - body.y + pixels)
+}
+
+// Presses the middle of a control, and gives that point of the window.
+pub fn take_hold(tab: BrowserTab, control: Str) -> (F64, F64) {
+  box = tab.bounding_box(control)
+  middle = (box.x + box.width / 2.0, box.y + box.height / 2.0)
+  point_past(tab, middle, 0.0)
+  tab.pointer_down()
+  middle
+}
+
+pub fn pin(tab: BrowserTab, pupil: Str) { set_pin(tab, pupil, true) }
+pub fn unpin(tab: BrowserTab, pupil: Str) { set_pin(tab, pupil, false) }
+
+fn set_pin(tab: BrowserTab, pupil: Str, is_pinned: Bool) {
+  tab.focus(pupil)
+  expect tab.is_checked("Pin this height") != is_pinned
+  tab.click("Pin this height")
+  expect tab.is_checked("Pin this height") == is_pinned
+}
+
+// How many centimeters of each pupil are above the cut, in printed order.
+pub fn heights(tab: BrowserTab) -> List<Int> {
+  List.filled_by(12, id => {
+    millimeters =
+      numbers(tab, "#pupil-{id}", "aria-valuenow")[0].to_int() else panic("not a number")
+    expect millimeters % 10 == 0
+    millimeters / 10
+  })
+}
+
+// Whose pins show in the printed picture.
+pub fn pinned(tab: BrowserTab) -> List<Text> { tab.texts(css(".board-printed .pin + .name-tag")) }
