@@ -69,10 +69,15 @@ fn Join.sliver_fault(self) -> Fault? {
   none
 }
 
+// How much of a feature is left to a child who has nothing between these depths.
+fn length_kept(feature: Feature, upper: Depth, lower: Depth) -> Int {
+  above = upper.clamp(feature.top, feature.bottom) - feature.top
+  below = feature.bottom - lower.clamp(feature.top, feature.bottom)
+  above + below
+}
+
 fn Join.keeps(self, feature: Feature) -> Bool {
-  above = @upper_depth().clamp(feature.top, feature.bottom) - feature.top
-  below = feature.bottom - @lower_depth().clamp(feature.top, feature.bottom)
-  above + below >= thinnest_feature
+  length_kept(feature, @upper_depth(), @lower_depth()) >= thinnest_feature
 }
 
 // The first thing to put right at a join of the swapped picture. Widths come last, since moving a
@@ -89,6 +94,17 @@ pub fn Join.fault(self) -> Fault? {
   missing = Feature.all.filter(feature => not @keeps(feature))
   if not missing.is_empty() { return :missing(missing) }
   faults.first()
+}
+
+// Whether a join at these depths has no fault once its widths are matched.
+pub fn can_join(upper: Depth, lower: Depth) -> Bool {
+  thinnest_sliver <= lower - upper <= thickest_sliver
+    and Part.all.all(part => match (part.is_cut_at(upper), part.is_cut_at(lower)) {
+      (true, false) => part.can_end_at(upper)
+      (false, true) => part.can_start_at(lower)
+      else => true
+    })
+    and Feature.all.all(feature => length_kept(feature, upper, lower) >= thinnest_feature)
 }
 
 // A head counts when more than half of it is there. A tuft of hair on a pair of legs has none, and

@@ -3,7 +3,7 @@
 import random
 import ./body { Part }
 import ./cuts { columns, highest_level, lowest_level }
-import ./design { Design, pupil_count }
+import ./design { Design, chain, pupil_count }
 import ./joins { join_at }
 import ./look { Face, Hairdo, Pattern, Surface, crayon_count }
 import ./sample { class_in_a_row }
@@ -48,6 +48,29 @@ pub fn draft_design(seed: u32) -> Design {
     id = dice.below(pupil_count)
     reach = [30, 100, 300, 3000][dice.below(4)]
     design.move_pupil(id, design.pupils[id].top - reach + dice.below(2 * reach + 1))
+  }
+
+  design
+}
+
+// A draft with all but three pupils pinned, where they can most often stay. The three are near each
+// other in the chain. Most of these are in whole centimeters, as the workshop's own are.
+pub fn pinned_design(seed: u32) -> Design {
+  var dice = random.new(~seed), design = finished_design(seed)
+  grain = [10, 10, 10, 1][dice.below(4)]
+  design.cuts.level = design.cuts.level / grain * grain
+  for edit pupil in design.pupils {
+    pupil.top = pupil.top / grain * grain
+    pupil.is_pinned = true
+  }
+
+  var place = dice.below(pupil_count)
+  for _ in 0..3 {
+    id = chain(design.cuts)[place % pupil_count]
+    design.pupils[id].is_pinned = false
+    reach = [3, 10, 300][dice.below(3)]
+    design.move_pupil(id, design.pupils[id].top + 10 * (dice.below(2 * reach + 1) - reach))
+    place += [1, 1, 2][dice.below(3)]
   }
 
   design

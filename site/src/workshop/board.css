@@ -59,6 +59,15 @@ figcaption b { color: var(--pencil) }
 
 .selected .name-tag { background: #2563eb; color: #fff }
 
+/* It sticks out at the sides, so that a single height shows beside the picked pupil's outline. */
+.band {
+  position: absolute;
+  width: calc(100% / 13);
+  background: #16a34a59;
+  box-shadow: -0.8cqi 0 #15803d, 0.8cqi 0 #15803d;
+  pointer-events: none;
+}
+
 .long-cut { position: absolute; inset-inline: 0; border-top: 1px dashed var(--ink) }
 .short-cut { position: absolute; top: 0; border-left: 1px dashed var(--ink) }
 

@@ -10,7 +10,9 @@ import ../rules/cuts {
 }
 import ../rules/design { Design, PupilId, column_of, pupil_count }
 import ../rules/joins { head_count }
+import ../rules/pins { height_step }
 import ../units { centimeters }
+import ./band { stretches_of }
 import ./draft
 import ./dragging
 import ./findings { findings_in }
@@ -36,6 +38,7 @@ pub view Board(design: Design, arrangement: Arrangement) {
       >
         <Pieces design={design} arrangement={arrangement}/>
       </svg>
+      if arrangement == :printed { <Band design={design} id={draft.selected}/> }
       <CutLines cuts={design.cuts} arrangement={arrangement}/>
       for id in 0..pupil_count {
         match arrangement {
@@ -148,6 +151,18 @@ view PartedPupil(design: Design, id: PupilId) {
     height={pupil_height - depth}
     is_pinned={design.pupils[id].is_pinned}
   />
+}
+
+// Shades where the top of a pupil's head may go. Each height gets the centimeter that's round it.
+view Band(design: Design, id: PupilId) {
+  for stretch in stretches_of(design, id) {
+    <div
+      class="band"
+      style.left="{percent_across(column_of(id) * column_width)}%"
+      style.top="{percent_down(design.cuts.level - stretch.greatest - height_step / 2)}%"
+      style.height="{percent_down(stretch.greatest - stretch.least + height_step)}%"
+    ></div>
+  }
 }
 
 view FaultRings(design: Design) {

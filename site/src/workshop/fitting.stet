@@ -8,6 +8,7 @@ import ../rules/design { Design, PupilId, column_of }
 import ../rules/joins { Half, Join, join_at }
 import ../rules/solver { place_pupil }
 import ../units { centimeters }
+import ./band { band_in_words }
 import ./draft
 import ./dragging
 
@@ -36,6 +37,7 @@ pub view Fitting(design: Design, id: PupilId) {
         on.slide={draft.try_out(it => it.pupils[id].build.set_width(part, value))}
       />
     }
+    <p class="band-words">{band_in_words(design, id)}</p>
     <div class="row">
       <label>
         <input

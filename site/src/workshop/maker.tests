@@ -50,5 +50,11 @@ pub fn heights(tab: BrowserTab) -> List<Int> {
   })
 }
 
+// What's said of a pupil's band, once they're picked.
+pub fn band_of(tab: BrowserTab, pupil: Str) -> Text {
+  tab.focus(pupil)
+  tab.texts(css(".band-words")).join("")
+}
+
 // Whose pins show in the printed picture.
 pub fn pinned(tab: BrowserTab) -> List<Text> { tab.texts(css(".board-printed .pin + .name-tag")) }
