@@ -10,6 +10,10 @@ pub type Place = Int where 0 <= it < pupil_count
 // The depths at which each place may be cut.
 pub type Choices = [List<Depth>; 12]
 
+pub fn can_work(choices: Choices) -> Bool {
+  fits_under(depths_before(choices, pupil_count), pupil_height)
+}
+
 // The depths that this place has in some set of heights that works.
 pub fn depths_that_work(choices: Choices, place: Place) -> List<Depth> {
   (uppers, lowers) = (depths_before(choices, place), depths_from(choices, place + 1))

@@ -6,6 +6,7 @@ import ../rules/body { Part }
 import ../rules/cuts { column_width }
 import ../rules/design { Design, PupilId, column_of }
 import ../rules/joins { Half, Join, join_at }
+import ../rules/pins { can_finish }
 import ../rules/solver { place_pupil }
 import ../units { centimeters }
 import ./band { band_in_words }
@@ -49,7 +50,7 @@ pub view Fitting(design: Design, id: PupilId) {
       </label>
       <button
         class="small"
-        disabled={is_pinned}
+        disabled={is_pinned or not can_finish(design)}
         on.click={draft.change(it => place_pupil(edit it, id))}
       >
         "Use the suggested height"

@@ -4,6 +4,7 @@ import ../rules/colors { colors_match, hat_meets_hair, match_colors }
 import ../rules/cuts { column_count }
 import ../rules/design { Design }
 import ../rules/glasses { with_cut_glasses }
+import ../rules/pins { Clash, first_clash }
 import ../rules/puzzle { is_finished }
 import ../rules/solver { line_up, solved }
 import ../rules/widths { match_widths }
@@ -11,7 +12,7 @@ import ./draft
 import ./findings { Finding, findings_in }
 
 pub view Report(design: Design) {
-  found = findings_in(design)
+  (found, clash) = (findings_in(design), first_clash(design))
 
   <section class="report card stack">
     <h2 role="status">
@@ -21,10 +22,17 @@ pub view Report(design: Design) {
         "Not finished: {column_count - found.size} of {column_count} joins fit."
       }
     </h2>
-    <Help design={design} has_mismatch={found.any(finding => finding.is_only_width)}/>
+    <Help
+      design={design}
+      has_mismatch={found.any(finding => finding.is_only_width)}
+      has_clash={clash is not none}
+    />
     if found.is_empty() {
       <WhatNext design={design}/>
     } else {
+      if clash is some(pins) {
+        <p class="alert danger" role="alert">{clash_in_words(design, pins)}</p>
+      }
       <ul>
         for finding in found { <FindingRow finding={finding}/> }
       </ul>
@@ -32,7 +40,15 @@ pub view Report(design: Design) {
   </section>
 }
 
-view Help(design: Design, has_mismatch: Bool) {
+fn clash_in_words(design: Design, clash: Clash) -> Text {
+  match clash {
+    :alone(id) => "{design.name_of(id)} can't stay pinned there."
+    :pair(earlier, later) =>
+      "{design.name_of(earlier)} and {design.name_of(later)} can't both stay pinned there."
+  }
+}
+
+view Help(design: Design, has_mismatch: Bool, has_clash: Bool) {
   <div class="row">
     <button
       class.primary={has_mismatch}
@@ -48,7 +64,10 @@ view Help(design: Design, has_mismatch: Bool) {
     >
       "Match the colors"
     </button>
-    <button disabled={is_finished(design)} on.click={draft.change(it => it = solved(it))}>
+    <button
+      disabled={is_finished(design) or has_clash}
+      on.click={draft.change(it => it = solved(it))}
+    >
       "Solve it for me"
     </button>
     <button on.click={draft.change(line_up)}>"Start from a row"</button>
