@@ -11,6 +11,9 @@ pub const thickest_sliver = 180
 // Every child has to keep this much of the eyes, and this much of the mouth.
 const thinnest_feature = 10
 
+// With less than this of either, a face passes but looks odd.
+const ample_feature = 20
+
 // What one side of the cut has of a pupil.
 pub data Half { id: PupilId, depth: Depth, build: Build }
 
@@ -105,6 +108,10 @@ pub fn can_join(upper: Depth, lower: Depth) -> Bool {
       else => true
     })
     and Feature.all.all(feature => length_kept(feature, upper, lower) >= thinnest_feature)
+}
+
+pub fn has_thin_face(upper: Depth, lower: Depth) -> Bool {
+  Feature.all.any(feature => length_kept(feature, upper, lower) < ample_feature)
 }
 
 // A head counts when more than half of it is there. A tuft of hair on a pair of legs has none, and

@@ -1,5 +1,6 @@
-// A slow, plain model of the search. It mustn't call the code in search.stet or pins.stet.
-import ./cuts { Column }
+// A slow, plain model of the search. It mustn't call the code in search.stet, cheapest.stet,
+// pins.stet or solver.stet.
+import ./cuts { Column, columns }
 import ./design { Design, PupilId, chain, column_of, empty_column, highest_top, lowest_top }
 import ./joins { join_at }
 
@@ -31,4 +32,34 @@ fn tops_to_try(design: Design, id: PupilId) -> List<Int> {
 
 fn heights_fit(design: Design, column: Column) -> Bool {
   join_at(design, :swapped, column).fault() is none | some(:mismatch(..))
+}
+
+// Where solving puts everyone if there are no pins.
+pub fn usual_tops(design: Design) -> List<Int> {
+  var tops = List.filled(12, 0)
+  for place, id in chain(design.cuts) {
+    tops[id] = design.cuts.level - 10 * [5, 14, 26, 38, 48, 60, 72, 84, 94, 104, 114, 124][place]
+  }
+
+  tops
+}
+
+// The way that README.md says to pick, when moves are measured from these tops.
+pub fn cheapest_way(ways: [Design], starts: [Int]) -> Design? {
+  ways.min_by(way => {
+    cost = distance(way, starts) + 50 * columns.count(column => is_short_of_face(way, column))
+    (cost, distance(way, usual_tops(way)), way.pupils.map(pupil => -pupil.top))
+  })
+}
+
+fn distance(design: Design, tops: [Int]) -> Int {
+  List.filled_by(12, id => (design.pupils[id].top - tops[id]).abs()).sum()
+}
+
+fn is_short_of_face(design: Design, column: Column) -> Bool {
+  join = join_at(design, :swapped, column)
+  [(230, 280), (350, 410)].any(((top, bottom)) => {
+    lost = min(bottom, join.lower_depth()) - max(top, join.upper_depth())
+    bottom - top - max(lost, 0) < 20
+  })
 }

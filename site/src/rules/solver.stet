@@ -1,24 +1,26 @@
 // Finishes a design for a maker who is stuck.
 import ./body { Part, pupil_height, usual_build }
+import ./cheapest { Goal, Steps, cheapest }
 import ./cuts { Column }
 import ./design { Design, PupilId, chain, keeps_the_pins, pupil_count, pupil_in }
 import ./joins { join_at }
+import ./pins { can_finish, choices_in, place_of }
 import ./puzzle { is_finished }
 import ./widths { match_widths }
 
-// How deep to cut each pupil along the chain. The third cut goes through the eyes and the fourth
-// through the smile, so that all thirteen children get some of each.
-const staircase = [50, 140, 260, 380, 480, 600, 720, 840, 940, 1040, 1140, 1240]
+// The usual heights: how deep to cut each pupil along the chain. The third cut goes through the
+// eyes and the fourth through the smile, so that all thirteen children get some of each.
+const staircase: Steps = [50, 140, 260, 380, 480, 600, 720, 840, 940, 1040, 1140, 1240]
 
+// Moves a pupil to their usual height.
 pub fn place_pupil(edit design: Design, id: PupilId) {
-  claim design.cuts == old design.cuts and is_placed(design, id)
-  claim is_the_same_class(old design, design)
+  claim design.cuts == old design.cuts and (design.pupils[id].is_pinned or is_placed(design, id))
+  claim is_the_same_class(old design, design) and keeps_the_pins(old design, design)
   claim every other: PupilId {
     other == id or design.pupils[other] == (old design).pupils[other]
   }
 
-  place = chain(design.cuts).find(id) else panic("the chain has every pupil")
-  design.move_pupil(id, design.cuts.level - staircase[place])
+  design.move_pupil(id, design.cuts.level - staircase[place_of(design, id)])
 }
 
 // The opposite of solving. Everyone has their usual widths, and whoever isn't pinned stands level,
@@ -33,19 +35,46 @@ pub fn line_up(edit design: Design) {
   }
 }
 
-// Only heights and widths change, so a color may then change at the cut.
-pub fn solved(take design: Design) -> Design {
-  claim is_finished(result) and result.cuts == old design.cuts
-  claim is_the_same_class(old design, result)
+// The finished design that keeps the pins and the cuts, and costs least to get to from this one. If
+// the pins can't work, nothing changes. Colors never do, so one may then change at the cut.
+pub fn finished_from_here(take design: Design) -> Design {
+  claim is_finished(result) == can_finish(old design) and result.cuts == old design.cuts
+  claim is_the_same_class(old design, result) and keeps_the_pins(old design, result)
 
-  for id in 0..pupil_count { place_pupil(edit design, id) }
+  steps = cheapest(choices_in(design), goal_in(design)) else return design
+  for place, id in chain(design.cuts) { design.move_pupil(id, design.cuts.level - steps[place]) }
 
   match_widths(edit design)
-  prove every column: Column { join_at(design, :swapped, column).fault() is none } by {
-    staircase_fits(design, column)
+  design
+}
+
+fn goal_in(design: Design) -> Goal {
+  var goal = Goal { starts: [0; 12], usual: staircase, printed_order: [0; 12] }
+  for place, id in chain(design.cuts) {
+    goal.starts[place] = design.cuts.level - design.pupils[id].top
+    goal.printed_order[id] = place
   }
 
-  design
+  goal
+}
+
+// The same, but with the moves measured from the usual heights.
+pub fn solved(take design: Design) -> Design {
+  claim is_finished(result) == can_finish(old design) and result.cuts == old design.cuts
+  claim is_the_same_class(old design, result) and keeps_the_pins(old design, result)
+  claim (any pupil in old design.pupils { pupil.is_pinned }) or is_finished(result)
+
+  if not can_finish(design) { return design }
+  for id in 0..pupil_count { place_pupil(edit design, id) }
+
+  finished_from_here(design)
+}
+
+// Moves one pupil to where solving would put them.
+pub fn use_suggested_height(edit design: Design, id: PupilId) {
+  claim keeps_the_pins(old design, design)
+
+  design.move_pupil(id, solved(design).pupils[id].top)
 }
 
 // The maker's names, outfits and colors are all still there.
@@ -63,7 +92,7 @@ spec fn is_placed(design: Design, id: PupilId) -> Bool {
 }
 
 // A join is between two neighboring steps of the staircase, or at one of its ends.
-proof fn staircase_fits(design: Design, column: Column) {
+pub proof fn staircase_fits(design: Design, column: Column) {
   require every id: PupilId { is_placed(design, id) }
   require every part: Part {
     join_at(design, :swapped, column).part_fault(part) is not some(:mismatch(..))

@@ -7,7 +7,7 @@ import ../rules/cuts { column_width }
 import ../rules/design { Design, PupilId, column_of }
 import ../rules/joins { Half, Join, join_at }
 import ../rules/pins { can_finish }
-import ../rules/solver { place_pupil }
+import ../rules/solver { use_suggested_height }
 import ../units { centimeters }
 import ./band { band_in_words }
 import ./draft
@@ -51,7 +51,7 @@ pub view Fitting(design: Design, id: PupilId) {
       <button
         class="small"
         disabled={is_pinned or not can_finish(design)}
-        on.click={draft.change(it => place_pupil(edit it, id))}
+        on.click={draft.change(it => use_suggested_height(edit it, id))}
       >
         "Use the suggested height"
       </button>
