@@ -4,7 +4,8 @@ import storage
 import extra/undo { History }
 import ../rules/design { Design, PupilId }
 import ../rules/sample { class_in_a_row }
-import ../rules/solver { solved }
+import ../rules/solver { finished_from_here, solved }
+import ./moves { moves_in_words }
 
 pub const sample_design = solved(class_in_a_row)
 
@@ -31,6 +32,11 @@ pub live is_stand_in = @saved.found is none and (@saved.is_unreadable or @inheri
 pub live can_undo = @history.can_undo()
 pub live can_redo = @history.can_redo()
 
+// Who was moved by the latest step, if that was finishing. A move in hand only hides this, since it
+// may be called off.
+var finishing_moves = ""
+pub live moves_to_list = if @current == @saved.value { @finishing_moves } else { "" }
+
 pub var selected: PupilId = 4
 
 pub fn select(id: PupilId) { @selected = id }
@@ -46,7 +52,12 @@ pub fn settle() {
   changed = @trial.take() else return
   if changed == @saved.value { return }
   @history.record(@saved.value)
-  @saved.set(changed)
+  save(changed)
+}
+
+fn save(take design: Design) {
+  @saved.set(design)
+  @finishing_moves = ""
 }
 
 pub fn abandon() { @trial = none }
@@ -56,21 +67,28 @@ pub fn change(make_change: fn(edit Design)) {
   settle()
 }
 
+pub fn finish_from_here() {
+  before = copy @current
+  change(design => design = finished_from_here(design))
+  @finishing_moves = moves_in_words(before, @current)
+}
+
 pub fn replace_with_sample() { change(design => design = sample_design) }
 
 pub fn step_back() {
   abandon()
   var restored = copy @saved.value
-  if @history.undo(edit restored) { @saved.set(restored) }
+  if @history.undo(edit restored) { save(restored) }
 }
 
 pub fn step_forward() {
   abandon()
   var restored = copy @saved.value
-  if @history.redo(edit restored) { @saved.set(restored) }
+  if @history.redo(edit restored) { save(restored) }
 }
 
 fn forget_steps() {
   abandon()
   @history.clear()
+  @finishing_moves = ""
 }

@@ -27,6 +27,9 @@ pub view Report(design: Design) {
       has_mismatch={found.any(finding => finding.is_only_width)}
       has_clash={clash is not none}
     />
+    if not draft.moves_to_list.is_empty() {
+      <p class="moves" role="status">{draft.moves_to_list}</p>
+    }
     if found.is_empty() {
       <WhatNext design={design}/>
     } else {
@@ -49,6 +52,8 @@ fn clash_in_words(design: Design, clash: Clash) -> Text {
 }
 
 view Help(design: Design, has_mismatch: Bool, has_clash: Bool) {
+  offers_to_finish = not is_finished(design) and not has_clash
+
   <div class="row">
     <button
       class.primary={has_mismatch}
@@ -64,10 +69,10 @@ view Help(design: Design, has_mismatch: Bool, has_clash: Bool) {
     >
       "Match the colors"
     </button>
-    <button
-      disabled={is_finished(design) or has_clash}
-      on.click={draft.change(it => it = solved(it))}
-    >
+    <button disabled={not offers_to_finish} on.click={draft.finish_from_here()}>
+      "Finish from here"
+    </button>
+    <button disabled={not offers_to_finish} on.click={draft.change(it => it = solved(it))}>
       "Solve it for me"
     </button>
     <button on.click={draft.change(line_up)}>"Start from a row"</button>

@@ -1,15 +1,17 @@
 // Finishing a design round its pins.
 import json
-import test_tabs { BrowserTab, css, open_tab }
+import test_tabs { BrowserTab, css, open_tab, wait }
 import ../rules/design { Design }
-import ./maker { heights, nudge, pin, pinned, put, sample_heights, unpin }
+import ./maker { heights, nudge, pin, pinned, point_past, put, sample_heights, take_hold, unpin }
 
 with test_tabs
 
 const finished = "Finished! Every join fits."
-const helpers: List<Text> = ["Solve it for me", "Use the suggested height"]
+const helpers: List<Text> = ["Finish from here", "Solve it for me", "Use the suggested height"]
 
 fn clash(tab: BrowserTab) -> List<Text> { tab.texts(css(".report .alert:has(+ ul)")) }
+
+fn moves(tab: BrowserTab) -> List<Text> { tab.texts(css(".moves")) }
 
 fn put_and_pin(tab: BrowserTab, pupil: Str, centimeters: Int) {
   put(tab, pupil, centimeters)
@@ -40,6 +42,9 @@ test "moving the long cut can spoil a pin, and mend it" {
   expect tab.value("Above the cut") == "90" and clash(tab) == ["Ben can't stay pinned there."]
   nudge(tab, "The long cut", "up")
   expect clash(tab) == []
+  tab.click("Finish from here")
+  expect moves(tab)
+    == ["Lowered Ada 1 cm. Lowered Esme 3 cm. Lowered Finn 2 cm. Lowered Lola 2 cm."]
 }
 
 // The sample's heights, but for these pupils, who are given by their place in printed order.
@@ -55,7 +60,7 @@ fn saved_colors(tab: BrowserTab) -> List<Int> {
   design.pupils.flat_map(pupil => pupil.look.crayons.map(crayon => Int(crayon)))
 }
 
-test "solving fits the others round a pin, and the suggested height is one pupil's part in that" {
+test "both buttons fit the others round a pin, and the suggested height is a part of solving" {
   tab = open_tab("/#make")
   put_and_pin(tab, "Ada", 114)
   put(tab, "Cleo", 63)
@@ -65,7 +70,118 @@ test "solving fits the others round a pin, and the suggested height is one pupil
   expect heights(tab) == sample_but([(0, 114), (2, 63), (5, 96)])
 
   tab.click("Undo")
+  tab.click("Finish from here")
+  expect moves(tab) == ["Raised Dev 6 cm. Raised Finn 12 cm. Raised Hana 13 cm. Raised Juno 8 cm."]
+  expect heights(tab) == sample_but([(0, 114), (2, 63), (3, 120), (5, 96), (7, 117), (9, 80)])
+  expect tab.is_visible(finished) and pinned(tab) == ["Ada"] and saved_colors(tab) == colors
+
+  tab.click("Undo")
   tab.click("Solve it for me")
   expect heights(tab) == sample_but([(0, 114), (2, 62), (3, 120), (5, 96), (7, 117), (9, 80)])
   expect tab.is_visible(finished) and pinned(tab) == ["Ada"] and saved_colors(tab) == colors
+}
+
+test "finishing moves as little as it can, says who moved, and is one step" {
+  tab = open_tab("/#make")
+  put(tab, "Ada", 114)
+  put(tab, "Cleo", 63)
+  tab.click("Finish from here")
+  expect tab.is_visible(finished) and heights(tab) == sample_but([(0, 96), (2, 63)])
+  expect moves(tab) == ["Lowered Ada 18 cm."]
+  expect tab.is_disabled("Finish from here") and tab.is_disabled("Solve it for me")
+
+  tab.click("Undo")
+  expect heights(tab) == sample_but([(0, 114), (2, 63)]) and moves(tab) == []
+  tab.click("Solve it for me")
+  expect heights(tab) == sample_heights and moves(tab) == []
+}
+
+test "a thin face costs 5 cm" {
+  tab = open_tab("/#make")
+  put(tab, "Esme", 22)
+  tab.click("Finish from here")
+  expect heights(tab) == sample_but([(4, 25)])
+
+  // Lola's child is short of eyes already, and pays no more for being short of a mouth.
+  put_and_pin(tab, "Esme", 24)
+  put(tab, "Lola", 44)
+  tab.click("Finish from here")
+  expect heights(tab) == sample_but([(4, 24), (11, 40)])
+}
+
+test "a tie goes to the usual heights, and then the first pupil to differ stands lower" {
+  tab = open_tab("/#make")
+  put(tab, "Hana", 96)
+  tab.click("Finish from here")
+  expect heights(tab) == sample_but([(7, 97)])
+
+  put(tab, "Hana", 104)
+  for pupil in ["Cleo", "Juno"] { put(tab, pupil, 66) }
+  tab.click("Finish from here")
+  expect heights(tab) == sample_but([(2, 63), (9, 66)])
+}
+
+test "a row is finished by moving everyone that it has to" {
+  tab = open_tab("/#make")
+  tab.click("Start from a row")
+  tab.click("Finish from here")
+  expect tab.is_visible(finished)
+  expect heights(tab) == [80, 8, 62, 104, 39, 68, 59, 89, 26, 65, 122, 52]
+}
+
+test "a move counts from where the pupil stands, even if that's clear of the cut" {
+  tab = open_tab("/#make")
+  nudge(tab, "Kit", "shift+up", times: 5)
+  nudge(tab, "Ben", "shift+down", times: 3)
+  tab.click("Finish from here")
+  expect moves(tab) == ["Raised Ben 8 cm. Lowered Kit 18 cm."]
+}
+
+test "if only widths are wrong, finishing matches them and lists nobody" {
+  tab = open_tab("/#make")
+  nudge(tab, "Ben", "up")
+  tab.click("Finish from here")
+  expect tab.is_visible(finished) and heights(tab) == sample_but([(1, 6)]) and moves(tab) == []
+}
+
+const lowered_ada: List<Text> = ["Lowered Ada 18 cm."]
+
+fn finish_by_lowering_ada() -> BrowserTab {
+  tab = open_tab("/#make")
+  put(tab, "Ada", 114)
+  tab.click("Finish from here")
+  expect moves(tab) == lowered_ada
+  tab
+}
+
+test "the list of moves outlasts whatever leaves the design alone" {
+  tab = finish_by_lowering_ada()
+  tab.click("Ben")
+  tab.click("Print")
+  tab.click("Make your own")
+  wait(1s)
+  expect moves(tab) == lowered_ada
+
+  point_past(tab, take_hold(tab, "Ben"), 20.0)
+  expect moves(tab) == []
+  tab.press("escape")
+  tab.pointer_up()
+  expect moves(tab) == lowered_ada
+}
+
+type Change = move_and_back | undo_and_redo | pinning | another_tab
+
+test "the list of moves goes for good at any change" {
+  tab = finish_by_lowering_ada()
+  match each(Change.all) {
+    :move_and_back => for key in ["up", "down"] { nudge(tab, "Ada", key) }
+    :undo_and_redo => for button in ["Undo", "Redo"] { tab.click(button) }
+    :pinning => pin(tab, "Ada")
+    :another_tab => {
+      nudge(open_tab("/#make"), "Ada", "down")
+      wait(1s)
+    }
+  }
+
+  expect moves(tab) == []
 }
