@@ -24,7 +24,7 @@ figcaption b { color: var(--pencil) }
 .pin {
   position: absolute;
   top: -0.6em;
-  right: -0.3em;
+  right: 0;
   display: grid;
   place-items: center;
   width: 1.5em;
@@ -59,12 +59,12 @@ figcaption b { color: var(--pencil) }
 
 .selected .name-tag { background: #2563eb; color: #fff }
 
-/* It sticks out at the sides, so that a single height shows beside the picked pupil's outline. */
+/* It has a line round it and sticks out at the sides, so that even a single height shows. */
 .band {
   position: absolute;
   width: calc(100% / 13);
-  background: #16a34a59;
-  box-shadow: -0.8cqi 0 #15803d, 0.8cqi 0 #15803d;
+  background: #22c55e66;
+  box-shadow: 0 0 0 1px #15803d, -0.8cqi 0 0 1px #15803d, 0.8cqi 0 0 1px #15803d;
   pointer-events: none;
 }
 

@@ -1,7 +1,7 @@
 .report { --gap: 0.65rem; padding: 1rem }
 .row { --gap: 0.4rem }
 h2 { font-size: 1.3rem }
-p { margin: 0 }
+p, .alert { margin: 0 }
 
 ul { margin: 0; padding: 0; list-style: none }
 li + li { border-top: 1px solid var(--border) }
