@@ -2,12 +2,9 @@
 import ./body { Depth, pupil_height }
 import ./design { pupil_count }
 import ./joins { can_join, has_thin_face }
-import ./search { Choices, Place }
+import ./search { Choices, Place, Steps, upper_at, works, works_before }
 
 const thin_face_cost = 50
-
-// How deep each place along the chain is cut.
-pub type Steps = [Depth; 12]
 
 // `starts` has how far each place's head is above the cut now, which may be further than a pupil is
 // tall, or below it. Ties are settled by `usual`, and then by the places in `printed_order`.
@@ -17,6 +14,14 @@ pub data Goal { starts: [Int; 12], usual: Steps, printed_order: [Place; 12] }
 data Way { steps: Steps, cost: Int, from_usual: Int }
 
 pub fn cheapest(choices: Choices, goal: Goal) -> Steps? {
+  claim if result is some(best) { works(choices, best) }
+  claim every steps: Steps {
+    if works(choices, steps) {
+      result is some(best)
+        and cost_before(goal, best, pupil_count) <= cost_before(goal, steps, pupil_count)
+    }
+  }
+
   ways = best_ways(choices, goal, pupil_count)
 
   // The child on the box has a whole face, and so adds no cost.
@@ -28,18 +33,42 @@ pub fn cheapest(choices: Choices, goal: Goal) -> Steps? {
 // next adds the same to every such way, so none of the others can overtake it.
 fn best_ways(choices: Choices, goal: Goal, end: Int) -> List<Way> {
   require 0 <= end <= pupil_count
+  claim every way in result { is_sound(way, choices, goal, end) }
+  claim every steps: Steps {
+    if works_before(choices, steps, end) {
+      any way in result { is_as_good(way, steps, goal, end) }
+    }
+  }
 
   if end == 0 { return [Way { steps: [0; 12], cost: 0, from_usual: 0 }] }
   shorter = best_ways(choices, goal, end - 1)
-  choices[end - 1].filter_map(depth => {
-    best_of(shorter.filter_map(way => extended(way, goal, end - 1, depth)), goal)
-  })
+  choices[end - 1].filter_map(depth => best_way_to(depth, end - 1, shorter, goal))
+}
+
+fn best_way_to(depth: Depth, place: Place, shorter: [Way], goal: Goal) -> Way? {
+  claim if result is some(best) {
+    any way in shorter { extended(way, goal, place, depth) == best }
+  }
+
+  claim every way in shorter {
+    if extended(way, goal, place, depth) is some(longer) {
+      result is some(best) and best.cost <= longer.cost
+    }
+  }
+
+  best_of(shorter.filter_map(way => extended(way, goal, place, depth)), goal)
 }
 
 fn extended(take way: Way, goal: Goal, place: Place, depth: Depth) -> Way? {
-  upper = if place == 0 { 0 } else { way.steps[place - 1] }
+  claim if result is some(longer) {
+    cost_before(goal, longer.steps, place) == cost_before(goal, old way.steps, place)
+  }
+
+  spec before = way.steps
+  upper = upper_at(way.steps, place)
   if not can_join(upper, depth) { return none }
   way.steps[place] = depth
+  proof later_steps_add_no_cost(goal, before, way.steps, place)
   way.cost += (depth - goal.starts[place]).abs()
   if has_thin_face(upper, depth) { way.cost += thin_face_cost }
   way.from_usual += (depth - goal.usual[place]).abs()
@@ -47,5 +76,33 @@ fn extended(take way: Way, goal: Goal, place: Place, depth: Depth) -> Way? {
 }
 
 fn best_of(ways: [Way], goal: Goal) -> Way? {
+  claim if result is some(best) { ways.has(best) }
+  claim every way in ways { result is some(best) and best.cost <= way.cost }
+
   ways.min_by(way => (way.cost, way.from_usual, goal.printed_order.map(place => way.steps[place])))
+}
+
+// The moves of the places before `end`, and 5 cm for each of their children who has a thin face.
+pub spec fn cost_before(goal: Goal, steps: Steps, end: Int) -> Int {
+  require 0 <= end <= pupil_count
+
+  if end == 0 { return 0 }
+  place = end - 1
+  for_the_face = if has_thin_face(upper_at(steps, place), steps[place]) { 50 } else { 0 }
+  cost_before(goal, steps, place) + (steps[place] - goal.starts[place]).abs() + for_the_face
+}
+
+spec fn is_sound(way: Way, choices: Choices, goal: Goal, end: Int) -> Bool {
+  works_before(choices, way.steps, end) and way.cost == cost_before(goal, way.steps, end)
+}
+
+spec fn is_as_good(way: Way, steps: Steps, goal: Goal, end: Int) -> Bool {
+  upper_at(way.steps, end) == upper_at(steps, end) and way.cost <= cost_before(goal, steps, end)
+}
+
+proof fn later_steps_add_no_cost(goal: Goal, first: Steps, second: Steps, end: Int) {
+  require 0 <= end <= pupil_count and every place in 0..end { first[place] == second[place] }
+  claim cost_before(goal, first, end) == cost_before(goal, second, end)
+
+  if end > 0 { later_steps_add_no_cost(goal, first, second, end - 1) }
 }

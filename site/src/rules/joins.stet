@@ -110,6 +110,12 @@ pub fn can_join(upper: Depth, lower: Depth) -> Bool {
     and Feature.all.all(feature => length_kept(feature, upper, lower) >= thinnest_feature)
 }
 
+pub proof fn only_widths_are_left(join: Join) {
+  claim (join.fault() is none)
+    == (can_join(join.upper_depth(), join.lower_depth())
+      and every part: Part { join.part_fault(part) is not some(:mismatch(..)) })
+}
+
 pub fn has_thin_face(upper: Depth, lower: Depth) -> Bool {
   Feature.all.any(feature => length_kept(feature, upper, lower) < ample_feature)
 }

@@ -1,11 +1,14 @@
 // Finishes a design for a maker who is stuck.
-import ./body { Part, pupil_height, usual_build }
-import ./cheapest { Goal, Steps, cheapest }
+import ./body { pupil_height, usual_build }
+import ./cheapest { Goal, cheapest }
 import ./cuts { Column }
 import ./design { Design, PupilId, chain, keeps_the_pins, pupil_count, pupil_in }
 import ./joins { join_at }
-import ./pins { can_finish, choices_in, place_of }
+import ./pins {
+  can_finish, choices_in, is_a_way_to_finish, place_of, stands_on, suits, working_steps_fit,
+}
 import ./puzzle { is_finished }
+import ./search { Steps }
 import ./widths { match_widths }
 
 // The usual heights: how deep to cut each pupil along the chain. The third cut goes through the
@@ -38,14 +41,35 @@ pub fn line_up(edit design: Design) {
 // The finished design that keeps the pins and the cuts, and costs least to get to from this one. If
 // the pins can't work, nothing changes. Colors never do, so one may then change at the cut.
 pub fn finished_from_here(take design: Design) -> Design {
-  claim is_finished(result) == can_finish(old design) and result.cuts == old design.cuts
-  claim is_the_same_class(old design, result) and keeps_the_pins(old design, result)
+  claim if can_finish(old design) {
+    is_a_way_to_finish(old design, result)
+  } else {
+    result == old design
+  }
+
+  claim is_the_same_class(old design, result)
 
   steps = cheapest(choices_in(design), goal_in(design)) else return design
-  for place, id in chain(design.cuts) { design.move_pupil(id, design.cuts.level - steps[place]) }
-
+  stand_on(edit design, steps)
   match_widths(edit design)
+  prove every column: Column { join_at(design, :swapped, column).fault() is none } by {
+    working_steps_fit(design, steps, column)
+  }
+
   design
+}
+
+fn stand_on(edit design: Design, steps: Steps) {
+  proved require suits(design, steps)
+  claim design.cuts == old design.cuts and stands_on(design, steps)
+  claim is_the_same_class(old design, design) and keeps_the_pins(old design, design)
+  claim every pupil in design.pupils {
+    pupil.is_pinned or (design.cuts.level - pupil.top) % 10 == 0
+  }
+
+  for id in 0..pupil_count {
+    design.move_pupil(id, design.cuts.level - steps[place_of(design, id)])
+  }
 }
 
 fn goal_in(design: Design) -> Goal {
@@ -60,9 +84,13 @@ fn goal_in(design: Design) -> Goal {
 
 // The same, but with the moves measured from the usual heights.
 pub fn solved(take design: Design) -> Design {
-  claim is_finished(result) == can_finish(old design) and result.cuts == old design.cuts
-  claim is_the_same_class(old design, result) and keeps_the_pins(old design, result)
-  claim (any pupil in old design.pupils { pupil.is_pinned }) or is_finished(result)
+  claim if can_finish(old design) {
+    is_a_way_to_finish(old design, result)
+  } else {
+    result == old design
+  }
+
+  claim is_the_same_class(old design, result)
 
   if not can_finish(design) { return design }
   for id in 0..pupil_count { place_pupil(edit design, id) }
@@ -91,21 +119,10 @@ spec fn is_placed(design: Design, id: PupilId) -> Bool {
   }
 }
 
-// A join is between two neighboring steps of the staircase, or at one of its ends.
-pub proof fn staircase_fits(design: Design, column: Column) {
-  require every id: PupilId { is_placed(design, id) }
-  require every part: Part {
-    join_at(design, :swapped, column).part_fault(part) is not some(:mismatch(..))
-  }
+// With no pins, any design can be finished.
+pub proof fn the_usual_heights_work(design: Design) {
+  require every pupil in design.pupils { not pupil.is_pinned }
+  claim can_finish(design)
 
-  claim join_at(design, :swapped, column).fault() is none
-
-  order = chain(design.cuts)
-  join = join_at(design, :swapped, column)
-  if pupil_in(column) is some(id) and order.find(id) is some(place) {
-    prove join.lower_depth() == staircase[place]
-    prove join.upper_depth() == if place == 0 { 0 } else { staircase[place - 1] }
-  } else {
-    prove join.lower is none and join.upper_depth() == staircase[pupil_count - 1]
-  }
+  prove suits(design, staircase)
 }
