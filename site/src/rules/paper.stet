@@ -42,6 +42,18 @@ pub spec fn has_face(design: Design, arrangement: Arrangement, column: Column) -
   eyes >= 10 and mouth >= 10
 }
 
+// What it costs to finish one design as another: all the moves, and 5 cm for each thin face.
+pub spec fn cost_of_finishing(before: Design, after: Design) -> Int {
+  moves = range_list(0, 12).sum(id => (after.pupils[id].top - before.pupils[id].top).abs())
+  moves + 50 * range_list(0, 13).count(column => is_short_of_face(after, column))
+}
+
+// After the swap, the child in this column has under 2 cm of eyes or of mouth.
+pub spec fn is_short_of_face(design: Design, column: Column) -> Bool {
+  length_shown(design, :swapped, column, 230, 280) < 20
+    or length_shown(design, :swapped, column, 350, 410) < 20
+}
+
 // How much a column shows of what's drawn between two depths, on its top piece and on the base.
 pub spec fn length_shown(
   design: Design,

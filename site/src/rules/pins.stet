@@ -46,6 +46,20 @@ pub type Clash = alone(PupilId) | pair(PupilId, PupilId)
 
 // The first pin that can't work even alone, or else the first two that can't work together.
 pub fn first_clash(design: Design) -> Clash? {
+  claim (result is none) == can_finish(design)
+  claim if result is some(:alone(id)) {
+    pins_clash(design, id, id) and every other in 0..id { not pins_clash(design, other, other) }
+  }
+
+  claim if result is some(:pair(earlier, later)) {
+    earlier < later and pins_clash(design, earlier, later) and every first: PupilId {
+      every second in first..pupil_count {
+        comes_sooner = first == second or first < earlier or (first == earlier and second < later)
+        not (comes_sooner and pins_clash(design, first, second))
+      }
+    }
+  }
+
   if can_finish(design) { return none }
   for id in 0..pupil_count {
     if pins_clash(design, id, id) { return :alone(id) }
@@ -69,6 +83,11 @@ fn pins_clash(design: Design, first: PupilId, second: PupilId) -> Bool {
 }
 
 fn with_only_these_pins(take design: Design, first: PupilId, second: PupilId) -> Design {
+  claim result.cuts == old design.cuts and every id: PupilId {
+    result.pupils[id].top == (old design).pupils[id].top
+      and result.pupils[id].is_pinned == (id == first or id == second)
+  }
+
   for id in 0..pupil_count { design.pupils[id].is_pinned = id == first or id == second }
   design
 }
@@ -144,10 +163,9 @@ pub spec fn stands_on(design: Design, steps: Steps) -> Bool {
 // The page never gives up on pins that allow a finished design.
 pub proof fn no_way_is_missed(design: Design, other: Design) {
   require is_a_way_to_finish(design, other)
-  claim can_finish(design)
+  claim can_finish(design) and suits(design, steps_of(other))
 
   finished_steps_work(other)
-  prove suits(design, steps_of(other))
 }
 
 // Pin a pupil inside their band and the design can be finished, and outside it, it can't.

@@ -1,15 +1,19 @@
 // Finishes a design for a maker who is stuck.
 import ./body { pupil_height, usual_build }
-import ./cheapest { Goal, cheapest }
+import ./cheapest { Goal, cheapest, cost_before }
 import ./cuts { Column }
-import ./design { Design, PupilId, chain, keeps_the_pins, pupil_count, pupil_in }
-import ./joins { join_at }
+import ./design { Design, PupilId, chain, keeps_the_pins, column_of, empty_column, pupil_count }
+import ./joins { has_thin_face, join_at }
+import ./paper { cost_of_finishing, is_short_of_face }
 import ./pins {
-  can_finish, choices_in, is_a_way_to_finish, place_of, stands_on, suits, working_steps_fit,
+  can_finish, choices_in, is_a_way_to_finish, joins_follow_the_chain, joins_work, no_way_is_missed,
+  place_of, stands_on, steps_of, suits, working_steps_fit,
 }
 import ./puzzle { is_finished }
-import ./search { Steps }
+import ./search { Place, Steps, upper_at }
 import ./widths { match_widths }
+
+part proofs/solver
 
 // The usual heights: how deep to cut each pupil along the chain. The third cut goes through the
 // eyes and the fourth through the smile, so that all thirteen children get some of each.
@@ -48,14 +52,31 @@ pub fn finished_from_here(take design: Design) -> Design {
   }
 
   claim is_the_same_class(old design, result)
+  claim every other: Design {
+    if is_a_way_to_finish(old design, other) {
+      cost_of_finishing(old design, result) <= cost_of_finishing(old design, other)
+    }
+  }
 
-  steps = cheapest(choices_in(design), goal_in(design)) else return design
+  goal = goal_in(design)
+  prove every other: Design {
+    if is_a_way_to_finish(design, other) {
+      suits(design, steps_of(other))
+        and cost_of_finishing(design, other) == cost_before(goal, steps_of(other), pupil_count)
+    }
+  } by {
+    no_way_is_missed(design, other)
+    cost_goes_along_the_chain(design, other, goal, steps_of(other))
+  }
+
+  steps = cheapest(choices_in(design), goal) else return design
   stand_on(edit design, steps)
   match_widths(edit design)
   prove every column: Column { join_at(design, :swapped, column).fault() is none } by {
     working_steps_fit(design, steps, column)
   }
 
+  proof cost_goes_along_the_chain(old design, design, goal, steps)
   design
 }
 
@@ -73,6 +94,8 @@ fn stand_on(edit design: Design, steps: Steps) {
 }
 
 fn goal_in(design: Design) -> Goal {
+  claim starts_from(result, design)
+
   var goal = Goal { starts: [0; 12], usual: staircase, printed_order: [0; 12] }
   for place, id in chain(design.cuts) {
     goal.starts[place] = design.cuts.level - design.pupils[id].top
@@ -100,7 +123,11 @@ pub fn solved(take design: Design) -> Design {
 
 // Moves one pupil to where solving would put them.
 pub fn use_suggested_height(edit design: Design, id: PupilId) {
-  claim keeps_the_pins(old design, design)
+  claim keeps_the_pins(old design, design) and is_the_same_class(old design, design)
+  claim design.pupils[id].top == solved(old design).pupils[id].top
+  claim every other: PupilId {
+    other == id or design.pupils[other] == (old design).pupils[other]
+  }
 
   design.move_pupil(id, solved(design).pupils[id].top)
 }

@@ -22,7 +22,7 @@ pub spec fn steps_of(design: Design) -> Steps {
 }
 
 // A join is between two neighboring steps, or at one of their ends.
-proof fn joins_follow_the_chain(design: Design, steps: Steps) {
+pub proof fn joins_follow_the_chain(design: Design, steps: Steps) {
   require stands_on(design, steps)
   claim every place: Place {
     join = join_at(design, :swapped, column_of(chain(design.cuts)[place]))
