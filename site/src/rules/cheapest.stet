@@ -64,11 +64,9 @@ fn extended(take way: Way, goal: Goal, place: Place, depth: Depth) -> Way? {
     cost_before(goal, longer.steps, place) == cost_before(goal, old way.steps, place)
   }
 
-  spec before = way.steps
   upper = upper_at(way.steps, place)
   if not can_join(upper, depth) { return none }
   way.steps[place] = depth
-  proof later_steps_add_no_cost(goal, before, way.steps, place)
   way.cost += (depth - goal.starts[place]).abs()
   if has_thin_face(upper, depth) { way.cost += thin_face_cost }
   way.from_usual += (depth - goal.usual[place]).abs()
@@ -98,11 +96,4 @@ spec fn is_sound(way: Way, choices: Choices, goal: Goal, end: Int) -> Bool {
 
 spec fn is_as_good(way: Way, steps: Steps, goal: Goal, end: Int) -> Bool {
   upper_at(way.steps, end) == upper_at(steps, end) and way.cost <= cost_before(goal, steps, end)
-}
-
-proof fn later_steps_add_no_cost(goal: Goal, first: Steps, second: Steps, end: Int) {
-  require 0 <= end <= pupil_count and every place in 0..end { first[place] == second[place] }
-  claim cost_before(goal, first, end) == cost_before(goal, second, end)
-
-  if end > 0 { later_steps_add_no_cost(goal, first, second, end - 1) }
 }

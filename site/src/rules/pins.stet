@@ -1,6 +1,6 @@
 // What the pins leave open.
 import ./body { Depth, Part, pupil_height }
-import ./cuts { Column, columns }
+import ./cuts { Column }
 import ./design {
   Design, PupilId, chain, column_of, empty_column, keeps_the_pins, pupil_count, pupil_in,
 }

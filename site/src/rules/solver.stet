@@ -59,6 +59,8 @@ pub fn finished_from_here(take design: Design) -> Design {
   }
 
   goal = goal_in(design)
+
+  // Every rival is among the steps that are searched, and has the same cost there.
   prove every other: Design {
     if is_a_way_to_finish(design, other) {
       suits(design, steps_of(other))

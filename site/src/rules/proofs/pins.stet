@@ -56,7 +56,6 @@ proof fn finished_joins_work(design: Design, column: Column) {
   spec join = join_at(design, :swapped, column)
   claim can_join(join.upper_depth(), join.lower_depth())
 
-  prove columns[column] == column
   only_widths_are_left(join)
 }
 
@@ -67,6 +66,8 @@ proof fn finished_steps_work(design: Design) {
   steps = steps_of(design)
   joins_follow_the_chain(design, steps)
   finished_joins_work(design, empty_column)
+
+  // Each of the other twelve joins is in a pupil's own column.
   prove every place: Place { can_join(upper_at(steps, place), steps[place]) } by {
     finished_joins_work(design, column_of(chain(design.cuts)[place]))
   }

@@ -21,12 +21,6 @@ proof fn reaching_goes_by_steps(choices: Choices, place: Place, depth: Depth) {
   } by {
     prove works_before(choices, with_step(steps, place, depth), place + 1)
   }
-
-  prove every steps: Steps {
-    if works_before(choices, steps, place + 1) {
-      is_reached(choices, place, upper_at(steps, place))
-    }
-  }
 }
 
 proof fn leading_goes_by_steps(choices: Choices, place: Place, depth: Depth) {
@@ -43,12 +37,6 @@ proof fn leading_goes_by_steps(choices: Choices, place: Place, depth: Depth) {
     }
   } by {
     prove works_from(choices, with_step(steps, place, depth), place)
-  }
-
-  prove every steps: Steps {
-    if works_from(choices, steps, place) {
-      leads_on(choices, place + 1, lower_at(steps, place + 1))
-    }
   }
 }
 
@@ -68,12 +56,6 @@ spec fn spliced(first: Steps, second: Steps, end: Int) -> Steps {
 proof fn halves_make_a_whole(choices: Choices, place: Place, depth: Depth) {
   claim (any steps: Steps { works(choices, steps) and steps[place] == depth })
     == (is_reached(choices, place + 1, depth) and leads_on(choices, place, depth))
-
-  prove every steps: Steps {
-    if works(choices, steps) {
-      works_before(choices, steps, place + 1) and works_from(choices, steps, place)
-    }
-  }
 
   prove every first: Steps {
     every second: Steps {
