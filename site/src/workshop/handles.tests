@@ -1,7 +1,7 @@
 // Pins, and the moves that they stop.
 import test_tabs { BrowserTab, css, open_tab, wait }
 import ../reading { drawn_top }
-import ./maker { heights, nudge, pin, pinned, point_past, sample_heights, take_hold, unpin }
+import ./maker { heights, nudge, pin, pinned, point_past, put, sample_heights, take_hold, unpin }
 
 with test_tabs
 
@@ -118,4 +118,56 @@ test "a design that was saved before there were pins opens with none, and no not
   tab.store(each(:unsent, :local), "extra-pupil", saved_before_pins)
   tab.reload()
   expect heights(tab)[4] == 23 and pinned(tab) == [] and tab.count(css(".alert")) == 0
+}
+
+test "no button in the workshop moves a pinned pupil, or unpins them" {
+  set_time_limit(120s)
+  tab = open_tab("/#make")
+  put(tab, "Ada", 114)
+  nudge(tab, "Ben", "up")
+  for pupil in ["Ada", "Ben"] { pin(tab, pupil) }
+  text = tab.stored(:unsent, "extra-pupil") else panic("nothing was saved")
+  tab.reload()
+  buttons = tab.texts(css(".workshop button:enabled"))
+  for label in [
+    "Match the widths",
+    "Finish from here",
+    "Solve it for me",
+    "Use the suggested height",
+  ] {
+    expect buttons.has(label)
+  }
+
+  for label in buttons {
+    tab.click(css(".workshop button", text: label))
+    tab.reload()
+    expect pinned(tab) == ["Ada", "Ben"] and heights(tab)[..2] == [114, 6]
+    tab.store(:unsent, "extra-pupil", text)
+  }
+}
+
+test "a pupil who is pinned in the middle of a drag stays there, even if it's called off" {
+  tab = open_tab("/#make")
+  start = take_hold(tab, "Ada")
+  point_past(tab, start, 20.0)
+  held = heights(tab)
+  expect held != sample_heights
+  tab.press_in("Pin this height", "space")
+  point_past(tab, start, 60.0)
+  if each(true, false) { tab.press("escape") }
+  tab.pointer_up()
+  expect pinned(tab) == ["Ada"] and heights(tab) == held
+}
+
+test "a pin from another tab stops a drag in this one" {
+  (first, second) = (open_tab("/#make"), open_tab("/#make"))
+  start = take_hold(first, "Ada")
+  point_past(first, start, 20.0)
+  pin(second, "Ada")
+  wait(1s)
+  point_past(first, start, 60.0)
+  first.pointer_up()
+  wait(1s)
+  expect pinned(first) == ["Ada"] and heights(first) == sample_heights
+  expect heights(second) == sample_heights
 }

@@ -185,3 +185,23 @@ test "the list of moves goes for good at any change" {
 
   expect moves(tab) == []
 }
+
+test "a spoiled pin is named while the cut is still held" {
+  tab = open_tab("/#make")
+  pin(tab, "Ben")
+  point_past(tab, take_hold(tab, "The long cut"), 8.0)
+  expect clash(tab) == ["Ben can't stay pinned there."]
+  tab.press("escape")
+  expect tab.count(css(".report .alert")) == 0 and tab.is_visible(finished)
+}
+
+test "Ctrl+Z undoes a finish, though its button is then disabled" {
+  tab = open_tab("/#make")
+  put(tab, "Ada", 114)
+  _ = take_hold(tab, "Finish from here")
+  tab.pointer_up()
+  wait(1s)
+  expect heights(tab)[0] == 96
+  tab.press("ctrl+z")
+  expect heights(tab)[0] == 114
+}
