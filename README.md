@@ -83,8 +83,9 @@ the thirteen children left with under 2 cm of eyes or of mouth. A tie goes to th
 all from the usual heights, which are those that solving gives with no pins. If that ties too, the first
 pupil to differ, in printed order, stands lower. It then matches the widths, and is one step to undo.
 
-The page lists who it moved, in printed order, until the design next changes or the page is reloaded.
-Redo doesn't bring the list back, but calling off a move does. If nobody moved, there's no list.
+The page lists who it moved, in printed order, until the design next changes or the page is reloaded. A
+pin counts as a change. Redo doesn't bring the list back, but calling off a move does. If nobody moved,
+there's no list.
 
 **"Solve it for me"** picks in the same way, but measures the moves from the usual heights, and lists
 none. Both finishing buttons are disabled in a finished design. "Use the suggested height" moves only the
@@ -110,10 +111,11 @@ A move that's called off leaves the design, and what can be undone and redone, a
 - Leaving the window or the workshop calls a move off too, and so does a touch that's interrupted.
 
 If the page scrolls during a drag, whatever is held is under the pointer again from its next move, as far
-as the picture has room. Pressing a pupil doesn't scroll the page.
+as the picture has room. Pressing a pupil doesn't scroll the page, and the workshop gets no shorter
+until the pointer lets go, even if the list of bad joins does.
 
-Finishing and solving change only heights and widths: never a name, an outfit, a pin or any color.
-Where a color then changes at the cut, the warning shows, and "Match the colors" mends it.
+Finishing and solving change only heights and widths: never a name, an outfit, a pin or any color. Where
+a color then changes at the cut, the warning shows, and "Match the colors" mends it.
 
 ## What's proved
 
@@ -136,8 +138,20 @@ things lie on the paper, without the code that finds faults or counts heads.
   sole, and each head has 15 cm of paper over it (puzzle.stet).
 - After "Match the widths", no part meets its like at a different width. Nothing has changed but the
   widths of parts that are cut (widths.stet). "Match the colors" changes only colors (colors.stet).
-- "Solve it for me" gives a finished design. It and "Start from a row" keep the cuts, and all the names,
-  hairdos, faces, patterns and colors (solver.stet).
+- If any finished design keeps the pins and the cuts, with the other pupils at whole centimeters, then
+  "Finish from here" and "Solve it for me" each give such a design. With no pins there always is one. If
+  there's none, they change nothing (pins.stet, solver.stet).
+- Those two and "Start from a row" keep the cuts, and all the names, hairdos, faces, patterns and colors.
+  "Use the suggested height" puts its pupil where solving would, and changes nobody else (solver.stet).
+- No such design costs less than the one that "Finish from here" gives (solver.stet). How a tie is
+  settled, and which design solving picks, are only tested.
+- Moving a pupil or a cut, finishing, solving, the suggested height, "Start from a row" and matching
+  widths or colors all keep the pins, and leave each pinned pupil at the same place in the picture
+  (design.stet, workshop/handles.stet, solver.stet, widths.stet, colors.stet).
+- Pin a pupil at a whole centimeter, and the design can be finished just when that height is in their
+  band (pins.stet). The band's words and shading are only tested.
+- Pins are named only when the design can't be finished, and it's the first pupil or else the first pair
+  that can't work (pins.stet). That there's always one or the other to name is only tested.
 - The list of pupils whose glasses are cut has everyone in glasses with more than 20 cm and less than
   31 cm above the cut, in printed order, and nobody else (glasses.stet).
 - The list of bad joins has every join that's at fault, and no other (workshop/findings.stet).
@@ -180,8 +194,14 @@ Tests of "many designs" draw their cuts, heights, widths and looks at random (ra
   absent, or spoiled in one of three ways (workshop/draft.tests).
 - **A move can be called off,** by each key, on all five sliders, both scissors and a pupil in either
   picture. A pupil and the long cut stay under the pointer through a scroll (workshop/dragging.tests).
+- **Finishing, solving and the band agree with a slow search** that tries every height, ties included, in
+  many designs with nine pupils pinned. With no pins, solving gives the usual heights (solver.tests,
+  pins.tests). The band's shading is measured in Chromium (workshop/band.tests).
+- **No control moves a pinned pupil:** not a drag in either picture, a key, the slider or any button but
+  Undo, Redo and "Replace it". Pins don't change the other screens or the saved picture
+  (workshop/handles.tests).
 - **The keyboard alone** can pick each pupil and get to their tools (workshop/board.tests).
-- The figures in the explanation, dragging, touch, keys, undo and saving, by examples.
+- The figures in the explanation, the list of moves, dragging, touch, keys, undo and saving, by examples.
 
 ## What's checked at run time
 
@@ -191,8 +211,8 @@ the page says so, and opens the design that an earlier version of it saved, or e
 ## The code
 
 In site/src, rules/ has the model and no vars or views, art/ draws it, workshop/ is the editor, and
-explain/ is the explanation. saved/ records the layout of a saved design. test/ has the scripts that
-drive the built site.
+explain/ is the explanation. rules/proofs/ has the longer lemmas. saved/ records the layout of a saved
+design. test/ has the scripts that drive the built site.
 
 The page uses Stet's look, icons, tabs, dialog, shortcuts, data table and undo. It leaves out these parts:
 
