@@ -7,10 +7,10 @@ A class picture is cut into three pieces. Swap the top two, and twelve children 
 - **Make your own** shows both arrangements at once. Drag pupils up and down, or drag the scissors to
   move a cut. A join that doesn't fit is ringed, with advice, and "Match the widths" hides the
   mismatched ones. A shaded band shows where the picked pupil can stand. Pin the pupils you like, and
-  "Finish from here" moves the others as little as it can. You can name and dress everyone. The arrow
-  keys move things too, five steps at a time with Shift. Tab stops at one pupil, and the left and right
-  arrows pick another. Escape calls off a drag or a slide, and Ctrl+Z undoes. Your design is kept in the
-  browser.
+  "Finish from here" moves the others as little as it can. You can name and dress everyone, and have
+  two pupils trade places. The arrow keys move things too, five steps at a time with Shift. Tab stops at
+  one pupil, and the left and right arrows pick another. Escape calls off a drag or a slide, and Ctrl+Z
+  undoes. Your design is kept in the browser.
 - **Print** gives a sheet to cut out and a sheet with the secret, or saves the picture as SVG.
 
 It's written in Stet, whose pages are experimental, and it has only been tried in Chromium.
@@ -43,7 +43,9 @@ A join that doesn't fit gets one piece of advice. The sliver comes first, then a
 meets, then missing eyes or a missing mouth, and widths last. It names only moves that can help, so
 nobody is told to go through the ceiling. Advice looks at one join at a time, and may not lead to a
 finished design: a move that mends one join may spoil that pupil's other one. It takes no notice of pins.
-The list of bad joins shows every row, and has no scrolling of its own.
+The list of bad joins shows every row, and has no scrolling of its own. It's on the left of the picked
+pupil's panel. In a window too narrow for that, the pupil's panel comes first, straight under the
+pictures, for Tab as well as for the eye.
 
 A draft in the workshop can have bad joins and any head count, and says so. Until it's finished, the
 other three screens show the sample class in its place. A color that changes at the cut gets a
@@ -94,6 +96,29 @@ picked pupil, to where solving would put them, and is disabled if they're pinned
 **If no finished design keeps the pins,** those three buttons are disabled, and the page says so above
 the bad joins. It names the first pupil, in printed order, whose pin can't work even alone. Otherwise it
 names the first pair that can't work together, ordered by its earlier pupil and then its later.
+
+### Trading places
+
+These must always hold:
+
+- A trade loses nobody: the class has the same twelve names, each with the same outfit, and trading the
+  same two again gives back the design as it was.
+- Every join fits or fails just as it did before a trade, so a finished design stays finished.
+
+In "Name and dress", "Trade places with" lists the other eleven pupils by number, in printed order.
+Nothing changes until "Trade" is pressed. Each of the two then takes their name, hairdo, face, pattern and
+five colors to the other's place, and has the height and the widths that the other had. Nothing else
+changes, and nobody is repainted, so a warning may then show. A pupil with no name is called after their
+new place.
+
+**A pinned pupil can't trade,** since a pinned pupil never moves. That's so even if both stand at the same
+height. They're still in the list, but while either of the two is pinned, "Trade" is disabled and the page
+says who is.
+
+The picked pupil is still picked, in their new place. The list then shows the pupil that they traded with,
+so a second press trades back. A trade is one step to undo, and is saved, unless the two have the same name
+and outfit, when there's nothing to undo. Undo and Redo leave the same place picked. A trade first calls
+off any move that a pointer holds.
 
 ### Keeping the maker's work
 
@@ -218,6 +243,7 @@ The page uses Stet's look, icons, tabs, dialog, shortcuts, data table and undo. 
 
 - extra/zoomable, since a drag here has to move a pupil and not pan the picture. The close-up shows
   the detail.
-- extra/sortable, since pupils are dragged to a height, and never put in a new order.
+- extra/sortable, since pupils are dragged to a height, and a trade swaps two without shifting those between.
+- The combobox, since eleven pupils fit in a plain list, as the hairdos do.
 - extra/panes, since the two arrangements have to stay the same size to be compared.
 - Toasts, menus and tooltips, since a notice here has to stay, and every button is in sight and has words.
