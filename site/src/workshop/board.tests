@@ -1,5 +1,6 @@
 import test_tabs { BrowserTab, css, open_blank_tab, open_tab }
 import ../reading { drawn_top, numbers }
+import ./maker { walk_to }
 
 with test_tabs
 
@@ -93,16 +94,6 @@ test "in the swapped picture, Ada's top and the short cut are marked eight colum
   for mark in ["[data-upper='0']", ".board-swapped .short-cut"] {
     expect (tab.bounding_box(css(mark)).x - board.x - board.width * 8.0 / 13.0).abs() < 1.0
   }
-}
-
-// Presses a key until the focus gets to a control.
-fn walk_to(tab: BrowserTab, control: Str, key: Str) {
-  for _ in 0..40 {
-    if tab.is_focused(control) { return }
-    tab.press(key)
-  }
-
-  expect tab.is_focused(control)
 }
 
 test "Tab leads from Cleo to Cleo's tools" {

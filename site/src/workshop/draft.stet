@@ -5,6 +5,7 @@ import extra/undo { History }
 import ../rules/design { Design, PupilId }
 import ../rules/sample { class_in_a_row }
 import ../rules/solver { finished_from_here, solved }
+import ../rules/trade { can_trade, traded }
 import ./moves { moves_in_words }
 
 pub const sample_design = solved(class_in_a_row)
@@ -71,6 +72,14 @@ pub fn finish_from_here() {
   before = copy @current
   change(design => design = finished_from_here(design))
   @finishing_moves = moves_in_words(before, @current)
+}
+
+// The picked pupil is still picked, in their new place.
+pub fn trade_places(other: PupilId) {
+  one = @selected
+  if not can_trade(@current, one, other) { return }
+  change(design => design = traded(design, one, other))
+  select(other)
 }
 
 pub fn replace_with_sample() { change(design => design = sample_design) }

@@ -81,10 +81,14 @@ test "no one press of any button in the workshop loses the maker's class" {
   text = tab.stored(:unsent, "extra-pupil") else panic("nothing was saved")
   buttons = tab.texts(css(".workshop button:enabled")).filter(label => label != "Undo")
   expect buttons.has("Back to the sample") and buttons.has("Solve it for me")
+  expect buttons.has("Trade")
   for label in buttons {
+    tab.focus("Ben")
+    tab.click("Name and dress")
     tab.click(css(".workshop button", text: label))
     tab.reload()
-    expect first_name(tab) == "Zed"
+    expect tab.texts(css(".name-tag"))[..2]
+      == if label == "Trade" { ["Ben", "Zed"] } else { ["Zed", "Ben"] }
     tab.store(:unsent, "extra-pupil", text)
   }
 }

@@ -2,6 +2,7 @@
 import widgets/tabs
 import ../rules/design { Design, PupilId }
 import ./fitting { Fitting }
+import ./trading { Trading }
 import ./wardrobe { Wardrobe }
 
 table Drawer | label: Str {
@@ -32,6 +33,8 @@ pub view Inspector(design: Design, id: PupilId) {
           :dress => <Wardrobe design={design} id={id}/>
         }
       </div>
+      // This has no key, so that it keeps the focus as the picked pupil changes places.
+      if @drawer == :dress { <Trading design={design} id={id}/> }
     </tabs.Panel>
   </section>
 }

@@ -8,6 +8,16 @@ pub fn nudge(tab: BrowserTab, handle: Str, key: Str, times: Int = 1) {
   for _ in 0..times { tab.press_in(handle, key) }
 }
 
+// Presses a key until the focus gets to a control.
+pub fn walk_to(tab: BrowserTab, control: Str, key: Str) {
+  for _ in 0..40 {
+    if tab.is_focused(control) { return }
+    tab.press(key)
+  }
+
+  expect tab.is_focused(control)
+}
+
 // Leaves this many centimeters of a pupil above the cut.
 pub fn put(tab: BrowserTab, pupil: Str, centimeters: Int) {
   tab.focus(pupil)

@@ -1,0 +1,177 @@
+import test_tabs { BrowserTab, css, open_tab }
+import ./maker { heights, put, sample_heights, walk_to }
+
+with test_tabs
+
+const finished = "Finished! Every join fits."
+const partners = "Trade places with"
+const color_warning = "A color changes at the cut, which may give the trick away."
+const sample_names = "Ada Ben Cleo Dev Esme Finn Gus Hana Ivo Juno Kit Lola"
+const kit_for_ben = "Ada Kit Cleo Dev Esme Finn Gus Hana Ivo Juno Ben Lola"
+
+fn names(tab: BrowserTab) -> Text { tab.texts(css(".name-tag")).join(" ") }
+fn picked(tab: BrowserTab) -> Text { tab.texts(css(".inspector h2")).join("") }
+fn warnings(tab: BrowserTab) -> List<Text> { tab.texts(css(".report .warning")) }
+fn bad_joins(tab: BrowserTab) -> List<Text> { tab.texts(css(".report li b")) }
+fn is_the_sample(tab: BrowserTab) -> Bool { tab.is_disabled("Back to the sample") }
+
+fn choose(tab: BrowserTab, pupil: Str, partner: Str) {
+  tab.focus(pupil)
+  tab.click("Name and dress")
+  tab.type(partners, partner)
+}
+
+fn trade(tab: BrowserTab, pupil: Str, partner: Str) {
+  choose(tab, pupil, partner)
+  tab.click("Trade")
+}
+
+// The picked pupil's hairdo, face, pattern and five colors.
+fn outfit(tab: BrowserTab) -> List<Text> {
+  var choices = ["Hairdo", "Face", "Pattern"].map(field => tab.value(field))
+  for surface in ["Hair", "Skin", "Sweater", "Trousers", "Shoes"] {
+    choices.push(tab.name_of(css(".crayons[aria-label='{surface}'] :checked")))
+  }
+
+  choices
+}
+
+test "the list has the other eleven, and choosing from it changes nothing" {
+  tab = open_tab("/#make")
+  choose(tab, "Ben", "11. Kit")
+  expect tab.texts(css(".trading option")).join(", ")
+    == "1. Ada, 3. Cleo, 4. Dev, 5. Esme, 6. Finn, 7. Gus, 8. Hana, 9. Ivo, 10. Juno, 11. Kit, 12. Lola"
+  expect is_the_sample(tab) and tab.is_disabled("Undo") and picked(tab) == "Ben"
+}
+
+test "Ben and Kit take their outfits to each other's places and heights" {
+  tab = open_tab("/#make")
+  choose(tab, "Kit", "2. Ben")
+  kits = outfit(tab)
+  choose(tab, "Ben", "11. Kit")
+  bens = outfit(tab)
+  expect kits[2..4] == ["buttons", "Hair: ginger"] and bens[2..4] == ["stripes", "Hair: brown"]
+
+  tab.click("Trade")
+  expect names(tab) == kit_for_ben and heights(tab) == sample_heights
+  expect tab.is_visible(finished) and warnings(tab) == [color_warning]
+  expect tab.texts(css(".boards figcaption b")) == ["12 heads", "13 heads"]
+  expect picked(tab) == "Ben" and tab.value("Name") == "Ben" and outfit(tab) == bens
+
+  tab.click("Fit the joins")
+  expect tab.is_visible("Ben can stand with 122 to 127 cm above the cut.")
+  choose(tab, "Kit", "11. Ben")
+  expect outfit(tab) == kits
+}
+
+test "a trade is one step, leaves the same place picked, is saved, and can be traded back" {
+  tab = open_tab("/#make")
+  trade(tab, "Ben", "11. Kit")
+  tab.click("Undo")
+  expect is_the_sample(tab) and tab.is_disabled("Undo") and picked(tab) == "Kit"
+  tab.click("Redo")
+  expect picked(tab) == "Ben"
+  tab.reload()
+  expect names(tab) == kit_for_ben
+
+  trade(tab, "Ben", "2. Kit")
+  expect is_the_sample(tab) and warnings(tab) == []
+}
+
+// The colors of the trousers and the sleeves that are drawn in a column.
+fn fills(tab: BrowserTab, picture: Str, column: Int) -> List<Text?> {
+  ["legs", "arms"].map(
+    part => tab.attribute(
+      css("{picture} .piece-base [data-column='{column}'] g:first-child > [data-part='{part}']"),
+      "fill",
+    )
+  )
+}
+
+test "the other screens show the traded class" {
+  tab = open_tab("/#make")
+  (bens, kits) = (fills(tab, ".board-printed", 1), fills(tab, ".board-printed", 11))
+  expect bens != kits
+  trade(tab, "Ben", "11. Kit")
+
+  tab.click("How it works")
+  cells = tab.texts(css("tbody td"))
+  expect cells[..5] == ["Kit", "5", "0", "5", "125"]
+  expect cells[55..] == ["Ben", "124", "114", "10", "120"]
+
+  for (screen, picture) in [("The trick", ".trick"), ("Print", "#cut-out")] {
+    tab.click(screen)
+    expect fills(tab, picture, 1) == kits and fills(tab, picture, 11) == bens
+  }
+
+  shown = tab.texts(css(".paper-sheet .who"))
+  expect shown[0] == "Kit" and shown[11] == "Ben"
+}
+
+test "a trade can put glasses or a hat at the cut" {
+  tab = open_tab("/#make")
+  trade(tab, "Gus", "5. Esme")
+  expect tab.is_visible(finished) and tab.attribute("Gus", "aria-valuenow") == "260"
+  expect warnings(tab).has("The cut goes through Gus's glasses. Another face would hide that.")
+
+  tab.click("Undo")
+  trade(tab, "Finn", "2. Ben")
+  expect tab.is_visible(finished) and tab.attribute("Finn", "aria-valuenow") == "50"
+  expect warnings(tab)
+    .has("A bobble hat turns into hair at the cut. Another hairdo would hide that.")
+}
+
+test "bad joins stay with the place, and a trade clears the list of moves" {
+  tab = open_tab("/#make")
+  put(tab, "Ada", 114)
+  before = heights(tab)
+  expect bad_joins(tab) == ["Finn on Ada.", "Ada on Hana."]
+  trade(tab, "Ada", "12. Lola")
+  expect names(tab) == "Lola Ben Cleo Dev Esme Finn Gus Hana Ivo Juno Kit Ada"
+  expect heights(tab) == before and before[0] == 114 and before[11] == 38
+  expect bad_joins(tab) == ["Finn on Lola.", "Lola on Hana."]
+
+  tab.click("Finish from here")
+  expect tab.texts(css(".moves")) == ["Lowered Lola 18 cm."]
+  trade(tab, "Ben", "3. Cleo")
+  expect tab.texts(css(".moves")) == []
+}
+
+fn widths(tab: BrowserTab, pupil: Str) -> List<Text> {
+  tab.focus(pupil)
+  tab.click("Fit the joins")
+  ["head", "body", "arms", "legs"].map(part => tab.value("Width of {part}"))
+}
+
+test "widths stay with the place" {
+  tab = open_tab("/#make")
+  tab.focus("Cleo")
+  tab.type("Width of body", "270")
+  (cleos, devs) = (widths(tab, "Cleo"), widths(tab, "Dev"))
+  expect cleos[1] == "270" and devs[1] == "250"
+  expect bad_joins(tab) == ["Gus on Cleo.", "Cleo on Juno."]
+
+  trade(tab, "Cleo", "4. Dev")
+  expect widths(tab, "Dev") == cleos and widths(tab, "Cleo") == devs
+  expect bad_joins(tab) == ["Gus on Dev.", "Dev on Juno."]
+}
+
+test "with only a keyboard, a pupil with no name trades, and is called after their new place" {
+  tab = open_tab("/#make")
+  walk_to(tab, "Fit the joins", "tab")
+  tab.press("right")
+  walk_to(tab, "Name", "tab")
+  tab.press("backspace")
+  expect picked(tab) == "Pupil 5"
+
+  walk_to(tab, partners, "tab")
+  tab.press("down")
+  tab.press("tab")
+  tab.press(each("enter", "space"))
+  expect names(tab) == "Ada Pupil 2 Cleo Dev Ben Finn Gus Hana Ivo Juno Kit Lola"
+  expect picked(tab) == "Pupil 2" and tab.value("Name") == "" and tab.value("Hairdo") == "bun"
+  expect heights(tab) == sample_heights and tab.is_focused("Trade")
+
+  tab.press("ctrl+z")
+  expect names(tab) == sample_names.replace("Esme", "Pupil 5") and picked(tab) == "Ben"
+}
