@@ -1,5 +1,5 @@
-import test_tabs { BrowserTab, css, open_tab }
-import ./maker { heights, put, sample_heights, walk_to }
+import test_tabs { BrowserTab, css, open_tab, wait }
+import ./maker { heights, pin, pinned, point_past, put, sample_heights, take_hold, unpin, walk_to }
 
 with test_tabs
 
@@ -174,4 +174,89 @@ test "with only a keyboard, a pupil with no name trades, and is called after the
 
   tab.press("ctrl+z")
   expect names(tab) == sample_names.replace("Esme", "Pupil 5") and picked(tab) == "Ben"
+}
+
+fn notice(tab: BrowserTab) -> Text { tab.texts(css(".trading p")).join("") }
+
+test "a pinned pupil stays in the list, but can't trade from either side until they're unpinned" {
+  tab = open_tab("/#make")
+  pin(tab, "Kit")
+  for (pupil, partner) in [("Kit", "2. Ben"), ("Ben", "11. Kit")] {
+    choose(tab, pupil, partner)
+    expect tab.is_disabled("Trade") and notice(tab) == "Kit can't trade places while pinned."
+    expect tab.count(css(".trading option")) == 11
+  }
+
+  tab.click("Fit the joins")
+  pin(tab, "Ben")
+  choose(tab, "Ben", "11. Kit")
+  expect tab.is_disabled("Trade") and notice(tab) == "Ben and Kit can't trade places while pinned."
+
+  trade(tab, "Ada", "12. Lola")
+  expect notice(tab) == "" and pinned(tab) == ["Ben", "Kit"] and heights(tab) == sample_heights
+  tab.click("Undo")
+
+  tab.click("Fit the joins")
+  for pupil in ["Ben", "Kit"] { unpin(tab, pupil) }
+  trade(tab, "Ben", "11. Kit")
+  expect names(tab) == kit_for_ben
+}
+
+test "a pin from another tab stops a trade in this one, and a trade shows in both" {
+  (first, second) = (open_tab("/#make"), open_tab("/#make"))
+  choose(first, "Ben", "11. Kit")
+  pin(second, "Kit")
+  wait(1s)
+  expect first.is_disabled("Trade")
+
+  unpin(second, "Kit")
+  wait(1s)
+  first.click("Trade")
+  wait(1s)
+  expect names(second) == kit_for_ben and second.is_disabled("Undo")
+}
+
+test "Trade acts on the pupil that the list shows, and a second press trades back" {
+  set_time_limit(120s)
+  tab = open_tab("/#make")
+
+  // Picking the pupil who was chosen takes them out of the list.
+  for (choice, pupil, shown, after) in [
+    ("11. Kit", "Kit", "1. Ada", "Kit Ben Cleo Dev Esme Finn Gus Hana Ivo Juno Ada Lola"),
+    ("1. Ada", "Ada", "2. Ben", "Ben Ada Cleo Dev Esme Finn Gus Hana Ivo Juno Kit Lola"),
+    ("11. Kit", "Ben", "11. Kit", kit_for_ben),
+  ] {
+    choose(tab, "Esme", choice)
+    tab.focus(pupil)
+    expect tab.texts(css(".trading option:checked")) == [shown]
+    tab.click("Trade")
+    expect names(tab) == after and picked(tab) == pupil
+    tab.click("Trade")
+    expect is_the_sample(tab) and picked(tab) == pupil
+  }
+}
+
+test "a trade in the middle of a drag calls the drag off, and is still one step" {
+  tab = open_tab("/#make")
+  choose(tab, "Ben", "11. Kit")
+  start = take_hold(tab, "Ben")
+  point_past(tab, start, -20.0)
+  expect heights(tab) != sample_heights
+  tab.press_in("Trade", "enter")
+  point_past(tab, start, -40.0)
+  tab.pointer_up()
+  expect names(tab) == kit_for_ben and heights(tab) == sample_heights and picked(tab) == "Ben"
+  tab.click("Undo")
+  expect is_the_sample(tab) and tab.is_disabled("Undo")
+}
+
+test "the list and its button share a line on a phone, even with the widest name" {
+  tab = open_tab("/#make")
+  tab.resize(360, 740)
+  tab.click("Name and dress")
+  tab.type("Name", "WWWWWWWWWW")
+  choose(tab, "Ben", "5. WWWWWWWWWW")
+  (list, button) = (tab.bounding_box(css(".trading select")), tab.bounding_box("Trade"))
+  expect list.x + list.width < button.x and button.y < list.y + list.height
+  expect not tab.overflows_horizontally(css("html"))
 }
