@@ -11,10 +11,10 @@ import ../rules/widths { match_widths }
 import ./draft
 import ./findings { Finding, findings_in }
 
-pub view Report(design: Design) {
+pub view Report(design: Design, ...section) {
   (found, clash) = (findings_in(design), first_clash(design))
 
-  <section class="report card stack">
+  <section ... class="report card stack">
     <h2 role="status">
       if is_finished(design) {
         "Finished! Every join fits."

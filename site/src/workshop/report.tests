@@ -242,7 +242,7 @@ test "a design that was saved with a child who has no eyes opens unchanged, as a
 
 test "all thirteen bad joins show whole, in a wide window and on a phone" {
   tab = open_tab("/#make")
-  tab.resize(each(1400, 390), 800)
+  tab.resize(each(1400, 900, 390), 800)
   tab.click("Start from a row")
   expect tab.count(css(".report li")) == 13
   last_row = tab.bounding_box(css(".report li:last-child"))

@@ -8,4 +8,8 @@
   .workshop, .boards { grid-template-columns: minmax(0, 1fr) }
   .boards { padding-right: 0.5rem }
   .undo-buttons { position: static; margin-bottom: 0.4rem }
+
+  /* The bad joins would push the sliders far from the pictures. Tab follows the same order. */
+  .last-if-stacked { order: 1 }
+  .workshop { reading-flow: grid-order }
 }

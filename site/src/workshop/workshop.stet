@@ -29,7 +29,7 @@ pub view Workshop() {
         "Drag a pupil up or down in either picture, or drag the scissors to move a cut. The arrow keys work too: left and right pick a pupil."
       </p>
     </div>
-    <Report design={draft.current}/>
+    <Report class="last-if-stacked" design={draft.current}/>
     <Inspector design={draft.current} id={draft.selected}/>
   </section>
 }
