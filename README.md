@@ -45,7 +45,7 @@ nobody is told to go through the ceiling. Advice looks at one join at a time, an
 finished design: a move that mends one join may spoil that pupil's other one. It takes no notice of pins.
 The list of bad joins shows every row, and has no scrolling of its own. It's on the left of the picked
 pupil's panel. In a window too narrow for that, the pupil's panel comes first, straight under the
-pictures, for Tab as well as for the eye.
+pictures. Tab follows that order in a browser that has CSS's `reading-flow`, as Chromium does.
 
 A draft in the workshop can have bad joins and any head count, and says so. Until it's finished, the
 other three screens show the sample class in its place. A color that changes at the cut gets a
@@ -177,6 +177,12 @@ things lie on the paper, without the code that finds faults or counts heads.
   band (pins.stet). The band's words and shading are only tested.
 - Pins are named only when the design can't be finished, and it's the first pupil or else the first pair
   that can't work (pins.stet). That there's always one or the other to name is only tested.
+- If neither is pinned, a trade gives each of two places the other's name and outfit, and changes nothing
+  else: no height, width, pin or cut, no other pupil, and not the class's name. If either is pinned, it
+  changes nothing at all (trade.stet).
+- After a trade, each name and outfit is in the class as many times as before, and trading the same two
+  again gives back the design. Every join has the same depths and widths in both arrangements, and the
+  design is finished just if it was before (trade.stet).
 - The list of pupils whose glasses are cut has everyone in glasses with more than 20 cm and less than
   31 cm above the cut, in printed order, and nobody else (glasses.stet).
 - The list of bad joins has every join that's at fault, and no other (workshop/findings.stet).
@@ -226,6 +232,9 @@ Tests of "many designs" draw their cuts, heights, widths and looks at random (ra
   Undo, Redo and "Replace it". Pins don't change the other screens or the saved picture
   (workshop/handles.tests).
 - **The keyboard alone** can pick each pupil and get to their tools (workshop/board.tests).
+- **"Trade" acts on the two pupils shown,** keeps the picked one picked, is one saved step, and is disabled
+  by a pin. These have examples, by pointer and by keyboard (workshop/trading.tests).
+- **The panels' order** is measured in Chromium, at five widths (workshop/workshop.tests).
 - The figures in the explanation, the list of moves, dragging, touch, keys, undo and saving, by examples.
 
 ## What's checked at run time
