@@ -144,57 +144,68 @@ a color then changes at the cut, the warning shows, and "Match the colors" mends
 
 ## What's proved
 
-These are about the model in site/src/rules, for every design. paper.stet states the rules by where
-things lie on the paper, without the code that finds faults or counts heads.
+The proofs hold for every design, but they're about the model in site/src/rules, and not about the screen.
+Where a button is named below, what's proved is the function behind it. That the button calls that
+function, that the screen shows its answer, and that nothing panics are only tested. The proofs take the
+shapes of the body parts, in body.stet, as given.
+
+**The puzzle.** paper.stet states the rules by where things lie on the paper, apart from the code that
+finds faults and counts heads.
 
 - Either way round, the three pieces fill the frame with no gap or overlap (cuts.stet).
-- The page counts heads as rule 2 says, in each column and in all, even in a draft (joins.stet).
-- A finished design has 12 heads as printed, and 13 when swapped. Each is in a column of its own, with
-  more than half of a sweater and of a pair of legs (puzzle.stet).
-- In both arrangements of a finished design, each side of each cut part either lines up at both edges
-  with the same part across the cut, or ends naturally. The short cut never touches a body part
-  (puzzle.stet).
-- In both arrangements of a finished design, every child has at least 1 cm of the eyes and 1 cm of the
-  mouth, at the depths given above (puzzle.stet).
+- Heads are counted as rule 2 says, in each column and in all, even in a draft (joins.stet).
 - A design is finished exactly when, once it's swapped, its cut parts meet or end naturally, and all
-  thirteen children have that much of a face and are from 3 to 18 cm shorter (puzzle.stet).
-- Even in a draft, no fault is found with a part whose sides meet or end naturally (puzzle.stet).
-- In a finished design, the long cut is at least 3 cm below the top of each head and 3 cm above each
-  sole, and each head has 15 cm of paper over it (puzzle.stet).
-- After "Match the widths", no part meets its like at a different width. Nothing has changed but the
-  widths of parts that are cut (widths.stet). "Match the colors" changes only colors (colors.stet).
-- If any finished design keeps the pins and the cuts, with the other pupils at whole centimeters, then
-  "Finish from here" and "Solve it for me" each give such a design. With no pins there always is one. If
-  there's none, they change nothing (pins.stet, solver.stet).
-- Those two and "Start from a row" keep the cuts, and all the names, hairdos, faces, patterns and colors.
-  "Use the suggested height" puts its pupil where solving would, and changes nobody else (solver.stet).
-- No such design costs less than the one that "Finish from here" gives (solver.stet). How a tie is
-  settled, and which design solving picks, are only tested.
-- Moving a pupil or a cut, finishing, solving, the suggested height, "Start from a row" and matching
-  widths or colors all keep the pins, and leave each pinned pupil at the same place in the picture
-  (design.stet, workshop/handles.stet, solver.stet, widths.stet, colors.stet).
-- Pin a pupil at a whole centimeter, and the design can be finished just when that height is in their
-  band (pins.stet). The band's words and shading are only tested.
-- Pins are named only when the design can't be finished, and it's the first pupil or else the first pair
-  that can't work (pins.stet). That there's always one or the other to name is only tested.
-- If neither is pinned, a trade gives each of two places the other's name and outfit, and changes nothing
-  else: no height, width, pin or cut, no other pupil, and not the class's name. If either is pinned, it
-  changes nothing at all (trade.stet).
-- After a trade, each name and outfit is in the class as many times as before, and trading the same two
-  again gives back the design. Every join has the same depths and widths in both arrangements, and the
-  design is finished just if it was before (trade.stet).
-- The list of pupils whose glasses are cut has everyone in glasses with more than 20 cm and less than
-  31 cm above the cut, in printed order, and nobody else (glasses.stet).
-- The list of bad joins has every join that's at fault, and no other (workshop/findings.stet).
-- In a finished design, twelve different pupils each lend from 3 to 18 cm, from just above where they're
-  cut, and their slivers stack up to exactly the height of the extra child (slivers.stet).
+  thirteen children are from 3 to 18 cm shorter and have 1 cm of eyes and 1 cm of mouth (puzzle.stet).
+- A part whose sides meet or end naturally is never called a fault, even in a draft (puzzle.stet).
+- The list of bad joins has every join that's at fault, and no other (workshop/findings.stet). What each
+  row says, with its names and its advice, is only tested.
+- The pupils who are listed as having cut glasses are just those in glasses with more than 20 cm and less
+  than 31 cm above the cut, in printed order (glasses.stet).
 
-One claim is about the page: the function that brings back the sample is only ever called after a yes to
-a question (app.stet). The question's words, and that no other button loses the class, are only tested.
+**A finished design** (puzzle.stet, slivers.stet):
 
-The other proofs stop at the model. They take the parts' depths and curves in body.stet as given, and
-say nothing of what a screen draws, or of which function a button calls. A claim about a function covers
-the calls that return, so that nothing panics is only tested.
+- It has 12 heads as printed, and 13 when swapped. Each is in a column of its own, with more than half of a
+  sweater and of a pair of legs.
+- Either way round, every child has at least 1 cm of eyes and 1 cm of mouth.
+- Either way round, each side of a cut part lines up at both edges with the same part across the cut, or
+  ends naturally. The short cut never touches a body part.
+- The long cut is at least 3 cm below the top of each head and 3 cm above each sole. Each head has at least
+  15 cm of paper over it.
+- Each of the twelve pupils lends from 3 to 18 cm, from just above where they're cut. The slivers stack up
+  to exactly the height of the extra child.
+
+**Matching and finishing** (widths.stet, colors.stet, solver.stet):
+
+- After "Match the widths", no part meets the same part at a different width. It changes nothing but the
+  widths of parts that are cut.
+- "Match the colors" changes only colors. That they then match is only tested.
+- "Finish from here" and "Solve it for me" each give a finished design that keeps the pins and the cuts,
+  whenever there is one with the unpinned pupils at whole centimeters. With no pins, there always is. If
+  there's none, they change nothing.
+- Of those designs, "Finish from here" gives one that costs least. How it settles a tie, and which one
+  "Solve it for me" gives, are only tested.
+- Both buttons, and "Start from a row", keep the cuts and every name and outfit.
+- "Use the suggested height" puts its pupil where solving would, and changes nobody else.
+
+**Pins** (pins.stet, design.stet, workshop/handles.stet, and the three files above):
+
+- A pinned pupil stays pinned, at the same place in the picture, through any move of a pupil or a cut, and
+  through each of the buttons under "Matching and finishing".
+- Pin a pupil at a whole centimeter, and the design can be finished just when that height is in their band.
+- The page blames the pins only when no finished design keeps them. That it then always finds a pupil or a
+  pair to name, and names the right ones, is only tested.
+
+**Trading** (trade.stet):
+
+- Two pupils who aren't pinned swap their names and outfits, and nothing else changes. If either is
+  pinned, nothing changes at all.
+- Nobody is lost: each name, with its outfit, is in the class as many times as before. Trading the same two
+  again gives back the design.
+- Every join keeps its heights and widths, so a finished design stays finished, and a draft stays a draft.
+
+**Going back to the sample** is the one proof about the page itself: the function that does it is only
+ever called after a yes to a question (app.stet). The question's words, and that no other button loses the
+class, are only tested.
 
 ## What's only tested
 
