@@ -56,3 +56,71 @@ Each starts from the sample. None breaks a stated rule.
   Gus's deep brown face and Cleo's ivory hands. Only colors that meet at the cut are checked.
 - **Does a 320-pixel phone matter?** There the workshop is 352 pixels wide and the explanation 349. At 360,
   all four screens fit.
+
+## 2027-01-08, a second review, at edc55cb
+
+Four small bugs. I found no lost work, no panic and no wrong figure. The code is the same as at the review
+above, so its two bugs are still open. I looked where it didn't.
+
+### What I tried
+
+All of it was on the built site, in headless Chromium. Touch and high contrast were emulated.
+
+- About 1,500 random steps of dressing, naming, trading, matching colors, moving the cuts, Undo and Redo.
+  The fields always agreed with the saved design. In 114 finished designs, with the short cut in all twelve
+  places, "How it works" followed in a second tab, and its table, labels and sums agreed with my own
+  arithmetic. The pictures were the same as on a fresh load.
+- Blocked and full storage, a frozen tab, four crashes in a row with two tabs open, quitting at once, a save
+  that's cut short, and coming Back from another site.
+- Two fingers, a second mouse button, keys in the middle of a move, letting go over a disabled button,
+  Back with the dialog open, and Ctrl+Z on Russian, Greek and German keyboards.
+- The links between screens on a phone, the PDF itself, Arabic and Hebrew names, and the look of a finished
+  design with the widest and narrowest pupils.
+
+### Bugs
+
+**1. On a phone, "print it" opens the Print screen at its very bottom.**
+
+- Input: at 844 by 390 pixels, which is a phone held sideways, open the sample in "Make your own". Scroll
+  down to "print it", and tap it.
+- Right answer: the screen opens at its top, with "Print the puzzle" in sight, since that's what the link
+  offers.
+- What it did: it showed only the lower half of the secret sheet, with the button 859 pixels above the
+  window. Upright, at 390 by 664 and at 375 by 553, the button was also wholly out of sight. At 844 by 390,
+  "Try it out" likewise hid "Swap the top pieces".
+
+**2. After a save has failed, printing adds a blank page.**
+
+- Input: block the site's data in the browser's settings, or fill its storage. In "Make your own", raise Ada
+  by 1 cm. The page says "Your changes couldn't be saved on this device." Leave that showing, go to "Print",
+  and print.
+- Right answer: two pages, or one without the secret. README.md says that each sheet takes one page.
+- What it did: the PDF had three pages, and the last was blank. Without the secret it had two. A4 and Letter
+  were alike. After "Dismiss", it had the right number.
+
+**3. Typing during a finger's drag saves the move, and it can't then be called off.**
+
+- Input: on a touch screen with a keyboard, open the sample's "Name and dress", and tap Esme's "Name". Drag
+  Esme up with a finger, and hold her there. Type "e", press Escape, and let go.
+- Right answer: she's back at 26 cm, as she is if nothing is typed. README.md says that while a pointer holds
+  a pupil, Escape, Undo and Redo all put back that move.
+- What it did: she stayed at 51 cm, which was saved, and the design was no longer finished. Ctrl+Z in place
+  of Escape did the same. Undo afterwards took back the move and the letter together.
+
+**4. An Arabic or Hebrew name scrambles the list of moves.** This one is only a matter of looks.
+
+- Input: in the sample, rename Ada "مريم", put her at 114, and press "Finish from here".
+- Right answer: from left to right, "Lowered", her name, and "18 cm.", as with any other name.
+- What it did: it showed "Lowered 18", then her name, and then "cm." The name "מיה" did the same.
+
+### For the owner to decide
+
+Each starts from the sample. None breaks a stated rule.
+
+- **Should a pinch on the picture zoom it?** At 390 pixels wide, pupils are small enough to invite one. A
+  pinch that starts on Cleo and Ivo doesn't zoom, and its 10 pixels of drift lower Cleo from 60 to 40 cm.
+  That's saved, and the design is no longer finished. A pinch on the words below the pictures does zoom.
+- **Should the crayons show in a high-contrast theme?** With forced colors, all thirty are the same empty
+  circle, and nothing shows which is chosen. The picked pupil loses their outline too.
+- **Should the page go on saying that it can't save?** After one "Dismiss", later changes fail to save with
+  no word, so a maker could dress the whole class and not keep it.
