@@ -1,5 +1,5 @@
 // What a maker does and sees in the workshop, for tests to share.
-import test_tabs { BrowserTab, css }
+import test_tabs { BrowserTab, css, open_blank_tab }
 import ../reading { numbers }
 
 pub const sample_heights: List<Int> = [94, 5, 60, 114, 26, 84, 48, 104, 14, 72, 124, 38]
@@ -31,14 +31,48 @@ pub fn point_past(tab: BrowserTab, point: (F64, F64), pixels: F64) {
   tab.point_at(css("body"), point.0 - body.x + pixels, point.1 - body.y + pixels)
 }
 
+pub fn middle_of(tab: BrowserTab, control: Str) -> (F64, F64) {
+  box = tab.bounding_box(control)
+  (box.x + box.width / 2.0, box.y + box.height / 2.0)
+}
+
 // Presses the middle of a control, and gives that point of the window.
 pub fn take_hold(tab: BrowserTab, control: Str) -> (F64, F64) {
-  box = tab.bounding_box(control)
-  middle = (box.x + box.width / 2.0, box.y + box.height / 2.0)
+  middle = middle_of(tab, control)
   point_past(tab, middle, 0.0)
   tab.pointer_down()
   middle
 }
+
+// A pixel of its pictures is about 2 cm.
+pub fn open_on_a_phone() -> BrowserTab {
+  tab = open_blank_tab()
+  tab.add_touch_screen()
+  tab.resize(390, 844)
+  tab.visit("/#make")
+  tab
+}
+
+// Puts a finger on the middle of a control, and gives that point of the window.
+pub fn touch(tab: BrowserTab, control: Str, finger: Int = 1) -> (F64, F64) {
+  (middle, body) = (middle_of(tab, control), tab.bounding_box(css("body")))
+  tab.finger_down(css("body"), middle.0 - body.x, middle.1 - body.y, finger: finger)
+  middle
+}
+
+// Slides a finger to this many pixels from a point of the window.
+pub fn slide(
+  tab: BrowserTab,
+  from: (F64, F64),
+  right: F64 = 0.0,
+  down: F64 = 0.0,
+  finger: Int = 1,
+) {
+  body = tab.bounding_box(css("body"))
+  tab.finger_move(css("body"), from.0 - body.x + right, from.1 - body.y + down, finger: finger)
+}
+
+pub fn picked(tab: BrowserTab) -> Text { tab.texts(css(".inspector h2")).join("") }
 
 pub fn pin(tab: BrowserTab, pupil: Str) { set_pin(tab, pupil, true) }
 pub fn unpin(tab: BrowserTab, pupil: Str) { set_pin(tab, pupil, false) }

@@ -1,5 +1,7 @@
 import test_tabs { BrowserTab, css, open_tab, wait }
-import ./maker { heights, pin, pinned, point_past, put, sample_heights, take_hold, unpin, walk_to }
+import ./maker {
+  heights, picked, pin, pinned, point_past, put, sample_heights, take_hold, unpin, walk_to,
+}
 
 with test_tabs
 
@@ -10,7 +12,6 @@ const sample_names = "Ada Ben Cleo Dev Esme Finn Gus Hana Ivo Juno Kit Lola"
 const kit_for_ben = "Ada Kit Cleo Dev Esme Finn Gus Hana Ivo Juno Ben Lola"
 
 fn names(tab: BrowserTab) -> Text { tab.texts(css(".name-tag")).join(" ") }
-fn picked(tab: BrowserTab) -> Text { tab.texts(css(".inspector h2")).join("") }
 fn warnings(tab: BrowserTab) -> List<Text> { tab.texts(css(".report .warning")) }
 fn bad_joins(tab: BrowserTab) -> List<Text> { tab.texts(css(".report li b")) }
 fn is_the_sample(tab: BrowserTab) -> Bool { tab.is_disabled("Back to the sample") }
