@@ -102,3 +102,22 @@ pub fn band_of(tab: BrowserTab, pupil: Str) -> Text {
 
 // Whose pins show in the printed picture.
 pub fn pinned(tab: BrowserTab) -> List<Text> { tab.texts(css(".board-printed .pin + .name-tag")) }
+
+// One of each kind of thing that can be dragged.
+pub type Grip = whole_cleo | upper_hana | lower_ivo | long_cut | short_cut
+
+pub fn Grip.target(self) -> Text {
+  match self {
+    :whole_cleo => "Cleo"
+    :upper_hana => css("[data-upper='7']")
+    :lower_ivo => css("[data-lower='8']")
+    :long_cut => "The long cut"
+    :short_cut => "The short cut"
+  }
+}
+
+// Where every pupil and both cuts are.
+pub fn layout(tab: BrowserTab) -> List<F64> {
+  List.filled_by(12, id => numbers(tab, "#pupil-{id}", "aria-valuenow")[0])
+    + numbers(tab, ".board-printed .piece-left svg", "viewBox")
+}

@@ -1,6 +1,10 @@
 // What fingers do to the pictures, on a phone.
+import random
 import test_tabs { BrowserTab, css }
-import ./maker { heights, open_on_a_phone, picked, sample_heights, slide, touch }
+import ./maker {
+  Grip, heights, layout, open_on_a_phone, picked, point_past, sample_heights, slide, take_hold,
+  touch,
+}
 
 with test_tabs
 
@@ -40,4 +44,54 @@ test "the mouse drags from its first pixel" {
   tab.point_at("Cleo", 10.0, 28.0)
   tab.pointer_up()
   expect heights(tab)[2] == 64
+}
+
+// Each point of the path is so many pixels right of where the finger comes down, and so many below.
+fn expect_a_tap_or_the_mouses_drag(tab: BrowserTab, grip: Grip, path: [(Int, Int)]) {
+  at_rest = layout(tab)
+  start = take_hold(tab, grip.target())
+  var by_mouse = List<List<F64>>()
+  for (right, down) in path {
+    point_past(tab, (start.0 + F64(right), start.1 + F64(down)), 0.0)
+    by_mouse.push(layout(tab))
+  }
+
+  tab.press("escape")
+  tab.pointer_up()
+
+  _ = touch(tab, grip.target())
+  var is_drag = false
+  for index, (right, down) in path {
+    slide(tab, start, right: F64(right), down: F64(down))
+    if right * right + down * down > 8 * 8 { is_drag = true }
+    expect layout(tab) == if is_drag { by_mouse[index] } else { at_rest }
+  }
+
+  held = layout(tab)
+  tab.finger_up()
+  expect layout(tab) == held
+  if held != at_rest { tab.click("Undo") }
+  expect layout(tab) == at_rest and tab.is_disabled("Undo")
+}
+
+test "a finger moves nothing until it's been over 8 pixels away, and then does as the mouse would" {
+  set_time_limit(120s)
+  grip = each(Grip.all)
+  tab = open_on_a_phone()
+  var rng = random.new(u64(Int(grip)))
+  for reach in [3, 6, 7, 9, 12, 16, 24] {
+    var path = List<(Int, Int)>()
+    for _ in 0..3 {
+      path.push((rng.below(2 * reach + 1) - reach, rng.below(2 * reach + 1) - reach))
+    }
+
+    expect_a_tap_or_the_mouses_drag(tab, grip, path)
+  }
+}
+
+test "the 8 pixels are in a straight line, however far the finger wanders inside them" {
+  set_time_limit(120s)
+  tab = open_on_a_phone()
+  expect_a_tap_or_the_mouses_drag(tab, :whole_cleo, [(0, 8), (0, -8), (5, 6), (6, 6)])
+  expect_a_tap_or_the_mouses_drag(tab, :long_cut, [(8, 0), (0, 3), (8, 1), (0, 3)])
 }
