@@ -120,6 +120,17 @@ so a second press trades back. A trade is one step to undo, and is saved, unless
 and outfit, when there's nothing to undo. Undo and Redo leave the same place picked. A trade first calls
 off any move that a pointer holds.
 
+### Fingers
+
+This must always hold:
+
+- Tapping a pupil or the scissors never changes the design.
+
+A finger moves a pupil or the scissors only once it has been more than 8 pixels, in a straight line, from
+where it came down. Short of that it's a tap, which picks the pupil and leaves nothing to undo. Past that
+it's a drag, measured from where the finger came down, even if it comes back. A pen taps as a finger does.
+The mouse and the sliders move from the first pixel.
+
 ### Keeping the maker's work
 
 The sample never replaces a saved design unless the maker is asked or told.
@@ -236,6 +247,8 @@ Tests of "many designs" draw their cuts, heights, widths and looks at random (ra
   absent, or spoiled in one of three ways (workshop/draft.tests).
 - **A move can be called off,** by each key, on all five sliders, both scissors and a pupil in either
   picture. A pupil and the long cut stay under the pointer through a scroll (workshop/dragging.tests).
+- **A tap moves nothing, and a finger's drag does as the mouse's does,** for many paths on each kind of
+  handle (workshop/touch.tests).
 - **Finishing, solving and the band agree with a slow search** that tries every height, ties included, in
   many designs with nine pupils pinned. With no pins, solving gives the usual heights (solver.tests,
   pins.tests). The band's shading is measured in Chromium (workshop/band.tests).

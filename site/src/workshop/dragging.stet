@@ -7,7 +7,12 @@ import ./handles { Handle }
 // Moves are measured from where the drag began, so that rounding doesn't build up.
 data Drag { handle: Handle, picture: Arrangement, first_point: F64, first_position: Int }
 
-type Move = drag(Drag) | slide(slider_id: Text) | called_off
+// A finger or a pen slips as it taps. So it only drags once it has been further than this from
+// where it came down. The hundredth allows for the browser's rounding of those two points.
+const tap_pixels = 8.01
+
+// A tap has the point of the window where it came down, and the drag that it may turn into.
+type Move = tap(x: F64, y: F64, drag: Drag) | drag(Drag) | slide(slider_id: Text) | called_off
 
 // It lasts from a pointer's press until that pointer lets go.
 data Hold { pointer: Int, move: Move, workshop_height: F64 }
@@ -51,7 +56,11 @@ pub fn grab(handle: Handle, picture: Arrangement, event: PointerEvent) {
     first_position: handle.position(draft.current),
   }
 
-  start_move(event.id, :drag(drag))
+  if event.touch or event.pen {
+    start_move(event.id, :tap(event.client_x, event.client_y, drag))
+  } else {
+    start_move(event.id, :drag(drag))
+  }
 }
 
 // The browser moves a slider itself.
@@ -63,6 +72,10 @@ pub fn grab_slider(id: Str, event: PointerEvent) {
 
 pub fn follow(event: PointerEvent) {
   if @hold?.pointer != event.id { return }
+  if edit @hold is some(hold) and hold.move is :tap(x, y, drag) {
+    if (event.client_x - x).hypot(event.client_y - y) > tap_pixels { hold.move = :drag(drag) }
+  }
+
   some(:drag(held)) = @hold?.move else return
   point = pointer_in(held.handle, held.picture, event)
   distance = (point - held.first_point).to_int_clamped(-picture_width, picture_width)
