@@ -95,3 +95,18 @@ test "the 8 pixels are in a straight line, however far the finger wanders inside
   expect_a_tap_or_the_mouses_drag(tab, :whole_cleo, [(0, 8), (0, -8), (5, 6), (6, 6)])
   expect_a_tap_or_the_mouses_drag(tab, :long_cut, [(8, 0), (0, 3), (8, 1), (0, 3)])
 }
+
+test "a pinch on Cleo and Ivo moves neither, even if it began as a drag of Cleo" {
+  tab = open_on_a_phone()
+  cleo = touch(tab, "Cleo")
+  if each(false, true) {
+    slide(tab, cleo, down: -10.0)
+    expect heights(tab)[2] == 80
+  }
+
+  ivo = touch(tab, "Ivo", finger: 2)
+  slide(tab, cleo, right: -30.0, down: 10.0)
+  slide(tab, ivo, right: 60.0, finger: 2)
+  for finger in [1, 2] { tab.finger_up(finger: finger) }
+  expect_the_sample(tab)
+}

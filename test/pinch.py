@@ -1,0 +1,75 @@
+#!/usr/bin/env python3
+"""A pinch on the workshop's pictures zooms the page, and changes nothing in the design."""
+import contextlib
+
+from chromium import open_tab
+
+SAMPLE_HEIGHTS = [94, 5, 60, 114, 26, 84, 48, 104, 14, 72, 124, 38]
+CLEO, IVO = "#pupil-2", "#pupil-8"
+
+
+@contextlib.contextmanager
+def workshop_on_a_phone():
+    with open_tab() as tab:
+        tab.call("Emulation.setDeviceMetricsOverride", width=390, height=844, deviceScaleFactor=2, mobile=True)
+        tab.call("Emulation.setTouchEmulationEnabled", enabled=True, maxTouchPoints=5)
+        tab.click("Make your own")
+        tab.wait_for_text("As printed")
+        next_frame(tab)
+        yield tab
+
+
+def next_frame(tab):
+    tab.evaluate("new Promise(done => requestAnimationFrame(() => requestAnimationFrame(done)))")
+
+
+def middle_of(tab, selector):
+    """Measured from the corner of what's in sight, as a touch is."""
+    return tab.evaluate(
+        "(box => [box.x + box.width / 2 - visualViewport.offsetLeft, box.y + box.height / 2 - visualViewport.offsetTop])"
+        f"(document.querySelector('{selector}').getBoundingClientRect())"
+    )
+
+
+def touch(tab, kind, *points):
+    fingers = [{"id": finger, "x": x, "y": y} for finger, (x, y) in enumerate(points)]
+    tab.call("Input.dispatchTouchEvent", type=kind, touchPoints=fingers)
+    next_frame(tab)
+
+
+def drag_up(tab, selector, pixels):
+    """Leaves the finger down, and gives where it is."""
+    x, y = middle_of(tab, selector)
+    touch(tab, "touchStart", (x, y))
+    for step in range(1, 5):
+        touch(tab, "touchMove", (x, y - pixels * step / 4))
+    return x, y - pixels
+
+
+def pinch(tab, first, second):
+    """The first finger is already down, and drifts 10 pixels lower. The second goes away from it."""
+    touch(tab, "touchStart", first, second)
+    stride = 10 if second[0] >= first[0] else -10
+    for step in range(1, 9):
+        touch(tab, "touchMove", (first[0], first[1] + 10 * step / 8), (second[0] + stride * step, second[1]))
+    touch(tab, "touchEnd")
+
+
+def heights(tab):
+    return tab.evaluate("[...document.querySelectorAll('[id^=pupil-]')].map(it => it.ariaValueNow / 10)")
+
+
+def expect_only_a_zoom(tab, what):
+    assert tab.evaluate("visualViewport.scale") > 1.1, f"{what} didn't zoom"
+    assert heights(tab) == SAMPLE_HEIGHTS, f"{what} left the heights {heights(tab)}"
+    assert tab.evaluate("document.querySelector('.undo-buttons button').disabled"), f"{what} left a step to undo"
+    tab.wait_for_text("Finished!")
+
+
+with workshop_on_a_phone() as tab:
+    pinch(tab, drag_up(tab, CLEO, 0), middle_of(tab, IVO))
+    expect_only_a_zoom(tab, "a pinch on Cleo and Ivo")
+
+    drag_up(tab, CLEO, 20)
+    touch(tab, "touchEnd")
+    assert heights(tab)[2] == 101, f"once zoomed, a drag of 20 pixels left Cleo at {heights(tab)[2]}"
