@@ -73,3 +73,19 @@ with workshop_on_a_phone() as tab:
     drag_up(tab, CLEO, 20)
     touch(tab, "touchEnd")
     assert heights(tab)[2] == 101, f"once zoomed, a drag of 20 pixels left Cleo at {heights(tab)[2]}"
+
+# The middle of the printed picture is in the column where nobody stands.
+BARE_PICTURE = ".board-printed .picture"
+GRIPS = [CLEO, '[data-upper="7"]', '[data-lower="8"]', ".long-cut .scissors", ".short-cut .scissors"]
+
+# After a long drag, Chromium zooms without telling the page that it has taken the fingers over.
+BEGINNINGS = [(grip, pixels) for grip in GRIPS for pixels in [0, 30]] + [(BARE_PICTURE, 0)]
+
+with workshop_on_a_phone() as tab:
+    for first, pixels in BEGINNINGS:
+        for second in [it for it in [IVO, BARE_PICTURE] if it != first]:
+            tab.call("Emulation.setPageScaleFactor", pageScaleFactor=1)
+            tab.evaluate("scrollTo(0, 0)")
+            next_frame(tab)
+            pinch(tab, drag_up(tab, first, pixels), middle_of(tab, second))
+            expect_only_a_zoom(tab, f"a pinch on {first} and {second}, after a drag of {pixels} pixels,")

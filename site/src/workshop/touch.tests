@@ -110,3 +110,31 @@ test "a pinch on Cleo and Ivo moves neither, even if it began as a drag of Cleo"
   for finger in [1, 2] { tab.finger_up(finger: finger) }
   expect_the_sample(tab)
 }
+
+// These fingers never spread, so the browser doesn't take them over, and it's all up to the page.
+test "once two fingers have been down together, neither changes the design, whichever lifts first" {
+  set_time_limit(120s)
+  grip = each(Grip.all).target()
+  bare_picture = css(".board-printed .picture")
+  tab = open_on_a_phone()
+  at_rest = layout(tab)
+  for (first, pixels, second) in [
+    (grip, 0.0, "Kit"),
+    (grip, 30.0, "Kit"),
+    (grip, 30.0, bare_picture),
+    (bare_picture, 0.0, grip),
+  ] {
+    for (lifted, left) in [(1, 2), (2, 1)] {
+      start = touch(tab, first)
+      slide(tab, start, right: pixels, down: pixels)
+      starts = [start, touch(tab, second, finger: 2)]
+      expect layout(tab) == at_rest
+      tab.finger_up(finger: lifted)
+      slide(tab, starts[left - 1], right: 20.0, down: 20.0, finger: left)
+      tab.finger_up(finger: left)
+      expect layout(tab) == at_rest and tab.is_disabled("Undo")
+    }
+  }
+
+  expect_the_sample(tab)
+}
