@@ -17,7 +17,7 @@ It's written in Stet, whose pages are experimental, and it has only been tried i
 
     stet run --watch    # serves it, and needs Node 22.15 or later
     stet test           # runs the tests, some of them in Chromium
-    stet test --scripts # also checks pixels, printed pages and crashes, with Python 3.10 or later
+    stet test --scripts # also checks pixels, printed pages, zoom and crashes, with Python 3.10 or later
     stet prove          # proves the claims
     stet release        # writes the site to site/dist
 
@@ -124,12 +124,16 @@ off any move that a pointer holds.
 
 This must always hold:
 
-- Tapping a pupil or the scissors never changes the design.
+- Tapping a pupil or the scissors, or pinching the pictures, never changes the design.
 
 A finger moves a pupil or the scissors only once it has been more than 8 pixels, in a straight line, from
 where it came down. Short of that it's a tap, which picks the pupil and leaves nothing to undo. Past that
 it's a drag, measured from where the finger came down, even if it comes back. A pen taps as a finger does.
 The mouse and the sliders move from the first pixel.
+
+A pinch anywhere on the workshop's pictures zooms the page. A second finger, wherever it lands, calls off a
+finger's drag, and no finger drags again until all have lifted. One finger still drags once the page is
+zoomed. The 8 pixels are the page's own, so they grow with the zoom.
 
 ### Keeping the maker's work
 
@@ -249,6 +253,9 @@ Tests of "many designs" draw their cuts, heights, widths and looks at random (ra
   picture. A pupil and the long cut stay under the pointer through a scroll (workshop/dragging.tests).
 - **A tap moves nothing, and a finger's drag does as the mouse's does,** for many paths on each kind of
   handle (workshop/touch.tests).
+- **Two fingers change nothing,** on each kind of handle and in either order, even after a drag has begun
+  (workshop/touch.tests). Spreading them zooms the page (test/pinch.py). All touch is emulated, and none
+  has been tried on a real phone.
 - **Finishing, solving and the band agree with a slow search** that tries every height, ties included, in
   many designs with nine pupils pinned. With no pins, solving gives the usual heights (solver.tests,
   pins.tests). The band's shading is measured in Chromium (workshop/band.tests).

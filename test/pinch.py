@@ -1,6 +1,7 @@
 #!/usr/bin/env python3
 """A pinch on the workshop's pictures zooms the page, and changes nothing in the design."""
 import contextlib
+import math
 
 from chromium import open_tab
 
@@ -47,11 +48,11 @@ def drag_up(tab, selector, pixels):
 
 
 def pinch(tab, first, second):
-    """The first finger is already down, and drifts 10 pixels lower. The second goes away from it."""
+    """The first finger is already down, and drifts 10 pixels lower. The second goes 100 away from it."""
     touch(tab, "touchStart", first, second)
-    stride = 10 if second[0] >= first[0] else -10
-    for step in range(1, 9):
-        touch(tab, "touchMove", (first[0], first[1] + 10 * step / 8), (second[0] + stride * step, second[1]))
+    right, down = [100 * (b - a) / math.dist(first, second) for a, b in zip(first, second)]
+    for part in [step / 8 for step in range(1, 9)]:
+        touch(tab, "touchMove", (first[0], first[1] + 10 * part), (second[0] + right * part, second[1] + down * part))
     touch(tab, "touchEnd")
 
 

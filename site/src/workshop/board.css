@@ -13,7 +13,7 @@ h2 { margin: 0; font-size: inherit }
 figcaption b { color: var(--pencil) }
 
 .board { position: relative; container-type: inline-size; user-select: none }
-.grip { position: absolute; cursor: ns-resize; touch-action: none }
+.grip { position: absolute; cursor: ns-resize; touch-action: pinch-zoom }
 .pupil-grip { width: calc(100% / 13); border-radius: 8px }
 .pupil-grip:hover { background: #2563eb1a }
 .pupil-grip.selected { box-shadow: 0 0 0 2px #2563eb }

@@ -59,7 +59,9 @@ test "a second finger can't take over, and a canceled touch puts the pupil back"
   tab.finger_move("Kit", 20.0, 60.0, finger: 2)
   tab.finger_up(finger: 2)
   expect tops(tab, 2) == [1000.0, 1000.0] and tops(tab, 11) == [360.0, 360.0]
+  tab.finger_up()
 
+  tab.finger_down("Cleo", 20.0, 20.0)
   tab.finger_move("Cleo", 20.0, 60.0)
   expect tops(tab, 2)[0] > 1000.0
   tab.cancel_touch()

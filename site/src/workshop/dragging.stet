@@ -15,7 +15,7 @@ const tap_pixels = 8.01
 type Move = tap(x: F64, y: F64, drag: Drag) | drag(Drag) | slide(slider_id: Text) | called_off
 
 // It lasts from a pointer's press until that pointer lets go.
-data Hold { pointer: Int, move: Move, workshop_height: F64 }
+data Hold { pointer: Int, is_finger: Bool, move: Move, workshop_height: F64 }
 
 var hold: Hold? = none
 pub live is_held = @hold is not none
@@ -35,14 +35,14 @@ fn pointer_in(handle: Handle, picture: Arrangement, event: PointerEvent) -> F64 
   pixels * F64(picture_width) / board.width
 }
 
-// A second finger is ignored until the first lets go.
+// A second pointer takes hold of nothing until the first lets go.
 fn may_take_hold(event: PointerEvent) -> Bool {
   event.button == 0 and (@hold is none or @hold?.pointer == event.id)
 }
 
-fn start_move(pointer: Int, take move: Move) {
+fn start_move(event: PointerEvent, take move: Move) {
   workshop = page.rect(".workshop") else panic("whatever can be held is in the workshop")
-  @hold = Hold { pointer, move, workshop_height: workshop.height }
+  @hold = Hold { pointer: event.id, is_finger: event.touch, move, workshop_height: workshop.height }
 }
 
 pub fn grab(handle: Handle, picture: Arrangement, event: PointerEvent) {
@@ -57,9 +57,9 @@ pub fn grab(handle: Handle, picture: Arrangement, event: PointerEvent) {
   }
 
   if event.touch or event.pen {
-    start_move(event.id, :tap(event.client_x, event.client_y, drag))
+    start_move(event, :tap(event.client_x, event.client_y, drag))
   } else {
-    start_move(event.id, :drag(drag))
+    start_move(event, :drag(drag))
   }
 }
 
@@ -67,7 +67,7 @@ pub fn grab(handle: Handle, picture: Arrangement, event: PointerEvent) {
 pub fn grab_slider(id: Str, event: PointerEvent) {
   if not may_take_hold(event) { return }
   draft.settle()
-  start_move(event.id, :slide(id))
+  start_move(event, :slide(id))
 }
 
 pub fn follow(event: PointerEvent) {
@@ -105,6 +105,11 @@ pub fn call_off() {
   cancel()
   @hold = Hold { ..held, move: :called_off }
   if held.move is :slide(id) { Window.focus(id) }
+}
+
+// Two fingers are a pinch, so neither drags. The browser doesn't always say when it starts to zoom.
+pub fn give_way_to_a_pinch() {
+  if @hold is some(held) and held.is_finger and held.move is :tap(_, _, _) | :drag(_) { call_off() }
 }
 
 pub fn nudge(handle: Handle, event: KeyEvent) {

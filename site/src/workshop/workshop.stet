@@ -16,11 +16,7 @@ pub view Workshop() {
     }
   }
 
-  <section
-    class="workshop"
-    style.min-height="{dragging.least_height}px"
-    on.mount={hear_letting_go()}
-  >
+  <section class="workshop" style.min-height="{dragging.least_height}px" on.mount={hear_pointers()}>
     <div class="boards mat">
       <UndoButtons class="undo-buttons"/>
       <Board design={draft.current} arrangement={:printed}/>
@@ -34,8 +30,13 @@ pub view Workshop() {
   </section>
 }
 
-// The window hears this, since a slider may have been replaced while it was held.
-fn hear_letting_go() {
+// The window hears these, since a second finger may land anywhere, and a slider may have been
+// replaced while it was held. It hears a press last, so even a hold that has just begun gives way.
+fn hear_pointers() {
+  window.on_pointerdown(event => {
+    if event.pointer_type == "touch" and not event.is_primary { dragging.give_way_to_a_pinch() }
+  })
+
   window.on_pointerup(event => dragging.release(event.pointer_id))
   window.on_pointercancel(event => dragging.interrupt(event.pointer_id))
 }
