@@ -58,3 +58,14 @@ with open_tab() as tab:
     tab.call("Page.reload")
     tab.wait_for_text("couldn't be read")
     expect_a_page_for_each_sheet(tab, "the sheets under the notice of an unreadable design")
+
+with open_tab() as tab:
+    # The browser refuses every save from here on.
+    tab.evaluate("Storage.prototype.setItem = () => { throw new DOMException('', 'SecurityError') }")
+    tab.click("Make your own")
+    tab.wait_for_text("Name and dress")
+    tab.click("Name and dress")
+    tab.wait_for_text("Hairdo")
+    fill_with_wide_letters(tab, "Class")
+    tab.wait_for_text("couldn't be saved")
+    expect_a_page_for_each_sheet(tab, "the sheets under the notice of a failed save")

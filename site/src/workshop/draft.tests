@@ -1,6 +1,7 @@
 import json
 import test_tabs { BrowserTab, css, open_tab, wait }
 import ../reading { drawn_top }
+import ./maker { heights }
 
 with test_tabs
 
@@ -122,6 +123,28 @@ test "the workshop still works when nothing can be saved" {
   expect ada(tab) == 680.0
 }
 
+const unsaved = "Your changes couldn't be saved on this device."
+const screens: List<Text> = ["The trick", "How it works", "Print", "Make your own"]
+
+test "every screen says that a change wasn't saved, with no Dismiss, until a save works" {
+  set_time_limit(120s)
+  tab = open_tab("/#make")
+  tab.set_storage_full(true)
+  for pupil in ["Ada", "Cleo"] {
+    tab.press_in(pupil, "up")
+    for screen in screens {
+      tab.click(screen)
+      expect tab.is_visible(unsaved) and not tab.is_visible("Dismiss")
+    }
+  }
+
+  tab.set_storage_full(false)
+  tab.press_in("Ada", "up")
+  expect not tab.is_visible(unsaved)
+  tab.reload()
+  expect heights(tab)[..3] == [96, 5, 61]
+}
+
 const unreadable = "Your saved design couldn't be read, so another is shown."
 
 type Save = absent | good | impossible | cut_short | empty
@@ -144,7 +167,7 @@ test "every screen says that a design couldn't be read, until the maker changes 
   set_time_limit(120s)
   tab = open_tab("/#make")
   tab.store(:unsent, "extra-pupil", each(Save.impossible, Save.cut_short).stored(680))
-  for screen in ["The trick", "How it works", "Print", "Make your own"] {
+  for screen in screens {
     tab.reload()
     tab.click(screen)
     expect tab.is_visible(unreadable)
