@@ -144,6 +144,10 @@ The sample never replaces a saved design unless the maker is asked or told.
 - When the design that would have opened can't be read, every screen says that another is shown. That
   stays, through reloads too, until the maker changes the design. It's never printed.
 
+Whenever the latest change isn't saved, the page says so. "Your changes couldn't be saved on this device."
+is at the top of every screen until a save works, which is tried at each change. It can't be dismissed,
+covers nothing and is never printed.
+
 A move that's called off leaves the design, and what can be undone and redone, as they were.
 
 - While a pointer holds a pupil, the scissors or a slider, Escape, Undo and Redo all put back just that
@@ -249,6 +253,8 @@ Tests of "many designs" draw their cuts, heights, widths and looks at random (ra
   seconds later (test/crash.py).
 - **An unreadable design gets its notice,** for every pair of a latest and an earlier save that's good,
   absent, or spoiled in one of three ways (workshop/draft.tests).
+- **A failed save is always told,** through many runs of changes, Undo, Redo, storage that fills and
+  empties, and another tab's saves (workshop/draft.tests). Its words add no page in print (test/sheets.py).
 - **A move can be called off,** by each key, on all five sliders, both scissors and a pupil in either
   picture. A pupil and the long cut stay under the pointer through a scroll (workshop/dragging.tests).
 - **A tap moves nothing, and a finger's drag does as the mouse's does,** for many paths on each kind of

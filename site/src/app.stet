@@ -50,6 +50,9 @@ view Page() {
     </header>
     <main>
       <tabs.Panel id="screens">
+        if draft.is_unsaved {
+          <p class="alert danger" role="alert">"Your changes couldn't be saved on this device."</p>
+        }
         if draft.is_stand_in {
           <p class="alert warning">"Your saved design couldn't be read, so another is shown."</p>
         }

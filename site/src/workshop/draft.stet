@@ -21,14 +21,22 @@ live inherited = storage.slot("extra-pupil", sample_design)
 
 // Only :unsent outlasts a crash. Once another tab has changed the design, an old step would erase
 // that tab's work.
-live saved =
-  storage.slot("extra-pupil", @inherited.value, area: :unsent, on.outside_change: forget_steps())
+live saved = storage.slot(
+  "extra-pupil",
+  @inherited.value,
+  area: :unsent,
+  shows_notice: false,
+  on.outside_change: forget_steps(),
+)
 
 pub live current = @trial else @saved.value
 
 // Whether the design that would have opened can't be read. The maker's next change takes its place,
 // even if there's no room to save that.
 pub live is_stand_in = @saved.found is none and (@saved.is_unreadable or @inherited.is_unreadable)
+
+// Whether the latest change is only in this tab. The next save that works includes it.
+pub live is_unsaved = @saved.has_failed
 
 pub live can_undo = @history.can_undo()
 pub live can_redo = @history.can_redo()
