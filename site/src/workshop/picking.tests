@@ -1,6 +1,9 @@
 // Who gets the keys and the sliders.
 import test_tabs { BrowserTab, css }
-import ./maker { heights, open_on_a_phone, picked, sample_heights, slide, touch }
+import ./maker {
+  Grip, heights, layout, open_on_a_phone, picked, point_past, sample_heights, slide, take_hold,
+  touch,
+}
 
 with test_tabs
 
@@ -34,4 +37,102 @@ test "a letter that's typed during a finger's drag doesn't go in the name, or ke
   for key in ["e", "escape"] { tab.press(key) }
   tab.finger_up()
   expect heights(tab) == sample_heights and picked(tab) == "Esme" and tab.is_disabled("Undo")
+}
+
+// What comes of two keys: one in the middle of a drag, and one after it.
+fn drag_and_press(
+  tab: BrowserTab,
+  grip: Grip,
+  pixels: F64,
+  keys: (Text, Text),
+  by_finger: Bool,
+) -> (List<F64>, List<Text>, Text, Text) {
+  start = if by_finger { touch(tab, grip.target()) } else { take_hold(tab, grip.target()) }
+  if by_finger {
+    slide(tab, start, right: pixels, down: pixels)
+  } else {
+    point_past(tab, start, pixels)
+  }
+
+  tab.press(keys.0)
+  if by_finger { tab.finger_up() } else { tab.pointer_up() }
+  tab.press(keys.1)
+  (layout(tab), tab.texts(css(".name-tag")), picked(tab), tab.name_of(css(":focus")))
+}
+
+// Chromium takes a drag of 10 pixels each way for a tap too, and one of 30 for a drag alone.
+test "from the start of a finger's drag, keys act as with the mouse, whatever was tapped before" {
+  set_time_limit(120s)
+  grip = each(Grip.all)
+  tab = open_on_a_phone()
+  for (tapped, pixels, during, after) in [
+    ("Ada", 30.0, "e", "up"),
+    ("Ada", 10.0, "e", "right"),
+    ("Name", 30.0, "backspace", "ctrl+z"),
+    ("Name", 10.0, "down", "e"),
+    ("The long cut", 30.0, "left", "down"),
+    ("Name and dress", 30.0, "escape", "right"),
+  ] {
+    [by_mouse, by_finger] = [false, true].map(is_finger => {
+      tab.store(:unsent, "extra-pupil", none)
+      tab.reload()
+      for control in ["Name and dress", tapped] { tab.tap(control) }
+      tab.scroll_by(css("body"), 0.0, -2000.0)
+      drag_and_press(tab, grip, pixels, (during, after), is_finger)
+    }) else panic("there are two")
+
+    expect by_finger == by_mouse
+  }
+}
+
+type Picking = tap | drag | drag_a_half | pinch | arrow | bad_join | trade | trade_with_no_focus
+
+fn pick_someone_else(tab: BrowserTab, way: Picking) {
+  match way {
+    :tap => tab.tap("Finn")
+    :drag | :drag_a_half => {
+      slide(
+        tab,
+        touch(tab, if way == :drag { "Finn" } else { css("[data-upper='5']") }),
+        down: 30.0,
+      )
+      tab.finger_up()
+    }
+    :pinch => {
+      for index, pupil in ["Finn", "Kit"] { _ = touch(tab, pupil, finger: index + 1) }
+      for finger in [1, 2] { tab.finger_up(finger: finger) }
+    }
+    :arrow => tab.press("right")
+    :bad_join => tab.tap(css(".report li:last-child button"))
+    :trade => tab.tap("Trade")
+    // Some browsers, and some aids such as voice control, press a button and leave the focus.
+    :trade_with_no_focus => tab.fire_event("Trade", "click")
+  }
+}
+
+// The names of the pupils whom these steps move.
+fn moved_by(tab: BrowserTab, steps: fn()) -> List<Text> {
+  (before, names) = (heights(tab), tab.texts(css(".name-tag")))
+  steps()
+  after = heights(tab)
+  List.filled_by(12, id => id).filter(id => before[id] != after[id]).map(id => copy names[id])
+}
+
+test "however a pupil was picked, they stay picked, and no arrow key or slider moves another" {
+  set_time_limit(120s)
+  way = each(Picking.all)
+  tab = open_on_a_phone()
+  for control in ["Start from a row", "Name and dress"] { tab.tap(control) }
+  tab.scroll_by(css("body"), 0.0, -2000.0)
+  tab.tap("Cleo")
+  pick_someone_else(tab, way)
+  expect not tab.is_visible(css("#pupil-2.selected"))
+  shown = picked(tab)
+  expect tab.texts(css(".selected .name-tag")) == [shown]
+
+  go_to_another_tab_and_back(tab)
+  expect picked(tab) == shown
+  expect moved_by(tab, () => tab.press("up")) == if way == :trade { [] } else { [shown] }
+  tab.tap("Fit the joins")
+  expect moved_by(tab, () => tab.type("Above the cut", "900")) == [shown]
 }
