@@ -120,11 +120,12 @@ so a second press trades back. A trade is one step to undo, and is saved, unless
 and outfit, when there's nothing to undo. Undo and Redo leave the same place picked. A trade first calls
 off any move that a pointer holds.
 
-### Fingers
+### Fingers and keys
 
-This must always hold:
+These must always hold:
 
 - Tapping a pupil or the scissors, or pinching the pictures, never changes the design.
+- The arrow keys and the sliders never move a pupil other than the one who's shown as picked.
 
 A finger moves a pupil or the scissors only once it has been more than 8 pixels, in a straight line, from
 where it came down. Short of that it's a tap, which picks the pupil and leaves nothing to undo. Past that
@@ -134,6 +135,9 @@ The mouse and the sliders move from the first pixel.
 A pinch anywhere on the workshop's pictures zooms the page. A second finger, wherever it lands, calls off a
 finger's drag, and no finger drags again until all have lifted. One finger still drags once the page is
 zoomed. The 8 pixels are the page's own, so they grow with the zoom.
+
+Once a finger is down on a pupil or the scissors, every key acts as it does with the mouse, whatever was
+tapped before. Leaving the browser tab and coming back never changes who's picked.
 
 ### Keeping the maker's work
 
@@ -262,6 +266,8 @@ Tests of "many designs" draw their cuts, heights, widths and looks at random (ra
 - **Two fingers change nothing,** on each kind of handle and in either order, even after a drag has begun
   (workshop/touch.tests). Spreading them zooms the page (test/pinch.py). All touch is emulated, and none
   has been tried on a real phone.
+- **Keys and sliders go to the picked pupil,** for eight ways of picking, and through a change of tab. On each
+  kind of handle, keys in and after a finger's drag agree with the mouse's (workshop/picking.tests).
 - **Finishing, solving and the band agree with a slow search** that tries every height, ties included, in
   many designs with nine pupils pinned. With no pins, solving gives the usual heights (solver.tests,
   pins.tests). The band's shading is measured in Chromium (workshop/band.tests).

@@ -1,6 +1,6 @@
 // One arrangement of the draft, with handles laid over it.
-import browser
 import icons { Icon }
+import page
 import ../art/picture { Pieces }
 import ../head_numbers { HeadNumbers }
 import ../rules/body { pupil_height }
@@ -83,7 +83,7 @@ view PupilGrip(
     class="pupil-grip"
     class.selected={draft.selected == pupil}
     class.pinned={is_pinned}
-    on.mousedown.prevent={focus_in_place(pupil)}
+    on.mousedown.prevent={dragging.focus_in_place(:pupil(pupil))}
     style.left="{percent_across(column * column_width)}%"
     style.top="{percent_down(top)}%"
     style.height="{percent_down(height)}%"
@@ -95,10 +95,12 @@ view PupilGrip(
 
 fn focus_pupil(id: PupilId) { Window.focus("pupil-{id}") }
 
-// Scrolling to the whole pupil would move the picture under the pointer, and so drag them.
-fn focus_in_place(id: PupilId) {
-  whole = document.get_element_by_id("pupil-{id}") else panic("every pupil is drawn")
-  whole.focus(prevent_scroll: true)
+// A pupil who kept the focus once another was picked would still get the arrow keys, and be picked
+// again on coming back from another tab.
+task keep_the_focus_with_the_pick {
+  restart on draft.selected
+
+  if page.exists(".pupil-grip:focus") { dragging.focus_in_place(:pupil(draft.selected)) }
 }
 
 // The focus picks a pupil. So Tab stops only at the one who is picked, or it would pick all the
@@ -215,7 +217,15 @@ view CutLines(cuts: Cuts, arrangement: Arrangement) {
 }
 
 view Scissors(handle: Handle, ...div) {
-  <Grip ... handle={handle} picture={:printed} class="scissors" role="slider" tabindex="0">
+  <Grip
+    ...
+    handle={handle}
+    picture={:printed}
+    id={handle.element_id()}
+    class="scissors"
+    role="slider"
+    tabindex="0"
+  >
     <Icon name={icons.scissors}/>
   </Grip>
 }

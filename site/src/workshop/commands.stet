@@ -15,7 +15,7 @@ const commands = [
 
 var listener = shortcuts.Listener()
 
-// A finger leaves the focus in a field, which mustn't keep Ctrl+Z from the move in hand.
+// If the focus has gone to a field, that mustn't keep Ctrl+Z from the move in hand.
 pub fn press(event: KeyEvent) {
   heard = KeyEvent { ..event, in_text_field: event.in_text_field and not dragging.is_held }
   if @listener.press(heard, commands) is some(chosen) { run(chosen) }

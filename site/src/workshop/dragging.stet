@@ -1,4 +1,5 @@
 // Turns the pointer and the arrow keys into moves of a handle, and keeps track of the move in hand.
+import browser
 import page
 import ../rules/cuts { Arrangement, picture_width }
 import ./draft
@@ -45,6 +46,12 @@ fn start_move(event: PointerEvent, take move: Move) {
   @hold = Hold { pointer: event.id, is_finger: event.touch, move, workshop_height: workshop.height }
 }
 
+// Scrolling to a handle would move the picture under the pointer, and so drag it.
+pub fn focus_in_place(handle: Handle) {
+  grip = document.get_element_by_id(handle.element_id()) else panic("every handle is drawn")
+  grip.focus(prevent_scroll: true)
+}
+
 pub fn grab(handle: Handle, picture: Arrangement, event: PointerEvent) {
   if not may_take_hold(event) { return }
   draft.settle()
@@ -57,6 +64,9 @@ pub fn grab(handle: Handle, picture: Arrangement, event: PointerEvent) {
   }
 
   if event.touch or event.pen {
+    // The browser would move the focus only after a tap, and to whatever was then under it.
+    event.prevent_default()
+    focus_in_place(handle)
     start_move(event, :tap(event.client_x, event.client_y, drag))
   } else {
     start_move(event, :drag(drag))

@@ -119,7 +119,7 @@ test "a slider that was called off keeps the focus, and its next slide is one st
   expect ada(tab) == 940.0 and tab.is_disabled("Undo")
 }
 
-test "a finger's move is called off too, even if the focus is still in a field" {
+test "a finger's move is called off too, even if the focus has gone to a field" {
   tab = open_blank_tab()
   tab.add_touch_screen()
   tab.visit("/#make")
@@ -134,9 +134,9 @@ test "a finger's move is called off too, even if the focus is still in a field" 
   expect state_of(tab) == before
 
   tab.click("Name and dress")
-  tab.focus("Name")
   tab.finger_down("Ada", 20.0, 20.0)
   tab.finger_move("Ada", 20.0, 60.0)
+  tab.focus("Name")
   expect ada(tab) < 930.0 and tab.is_focused("Name")
   tab.press("ctrl+z")
   tab.finger_up()

@@ -4,6 +4,15 @@ import ../rules/design { Design, PupilId, keeps_the_pins }
 
 pub type Handle = pupil(PupilId) | long_cut | short_cut
 
+// The element that hears its keys, which is in the printed picture.
+pub fn Handle.element_id(self) -> HtmlName {
+  match self {
+    :pupil(id) => "pupil-{id}"
+    :long_cut => "long-cut"
+    :short_cut => "short-cut"
+  }
+}
+
 pub fn Handle.moves_sideways(self) -> Bool { self == :short_cut }
 
 // Heights go by centimeters. The short cut goes by columns, so that it always passes between
