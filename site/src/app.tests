@@ -1,4 +1,4 @@
-import test_tabs { css, open_tab }
+import test_tabs { css, open_blank_tab, open_tab }
 import ./reading { drawn_top }
 
 with test_tabs
@@ -10,6 +10,22 @@ test "the trick leads on to the other screens, and Back returns" {
   tab.back()
   tab.click("make your own")
   expect tab.is_visible("Swapped")
+}
+
+test "on a phone, a link from the workshop shows the button that it's for" {
+  set_time_limit(120s)
+  (width, height) = each((844, 390), (390, 664), (375, 553))
+  for (link, button) in [("print it", "Print the puzzle"), ("Try it out", "Swap the top pieces")] {
+    tab = open_blank_tab()
+    tab.add_touch_screen()
+    tab.resize(width, height)
+    tab.visit("/#make")
+    tab.tap(link)
+    box = tab.bounding_box(button)
+    expect tab.bounding_box(css("body")).y == 0.0
+    expect 0.0 <= box.y and box.y + box.height <= F64(height)
+    tab.close()
+  }
 }
 
 test "leaving the workshop in the middle of a drag puts the pupil back" {
