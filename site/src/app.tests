@@ -28,6 +28,35 @@ test "on a phone, a link from the workshop shows the button that it's for" {
   }
 }
 
+// The window is so low that every screen scrolls.
+test "every link on every screen opens another at its top, and Back returns to the same place" {
+  set_time_limit(120s)
+  tab = open_tab("/#make")
+  tab.resize(844, 250)
+  if each(false, true) { tab.click("Start from a row") }
+  var followed = 0
+  for screen in Screen.all {
+    tab.click(screen.label)
+    for link in tab.texts(css("a")) {
+      tab.scroll_by(css("body"), 0.0, 40.0)
+      tab.focus(link)
+      before = tab.bounding_box(css("body")).y
+      expect before < 0.0
+      tab.press("enter")
+      expect tab.address() != "/#{screen.name}" and tab.bounding_box(css("body")).y == 0.0
+
+      // The keyboard goes on from the new screen, and not from the tabs.
+      tab.press("tab")
+      expect tab.count(css("[role='tabpanel'] :focus")) == 1
+      tab.back()
+      expect tab.bounding_box(css("body")).y == before
+      followed += 1
+    }
+  }
+
+  expect followed >= 4
+}
+
 test "leaving the workshop in the middle of a drag puts the pupil back" {
   tab = open_tab("/")
   tab.click("Make your own")
