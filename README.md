@@ -13,6 +13,8 @@ A class picture is cut into three pieces. Swap the top two, and twelve children 
   undoes. Your design is kept in the browser.
 - **Print** gives a sheet to cut out and a sheet with the secret, or saves the picture as SVG.
 
+A link to another screen opens it at its top, and Back returns to the place that was left.
+
 It's written in Stet, whose pages are experimental, and it has only been tried in Chromium.
 
     stet run --watch    # serves it, and needs Node 22.15 or later
@@ -277,6 +279,7 @@ Tests of "many designs" draw their cuts, heights, widths and looks at random (ra
 - **The keyboard alone** can pick each pupil and get to their tools (workshop/board.tests).
 - **"Trade" acts on the two pupils shown,** keeps the picked one picked, is one saved step, and is disabled
   by a pin. These have examples, by pointer and by keyboard (workshop/trading.tests).
+- **Every link opens its screen at the top,** from a scrolled page (app.tests).
 - **The panels' order** is measured in Chromium, at five widths (workshop/workshop.tests).
 - The figures in the explanation, the list of moves, dragging, touch, keys, undo and saving, by examples.
 

@@ -44,6 +44,10 @@ h1, h2, h3 { font-family: var(--font-heading); font-weight: 700; letter-spacing:
 
 [role="tab"] { font-size: clamp(0.85rem, 3.4vw, 1rem) }
 [role="tabpanel"] { margin: 0; padding: 0 }
+
+/* The margin takes a link past the masthead, to the very top. */
+.screen-top { scroll-margin-top: 100rem }
+
 .alert { margin: 0 0 0.9rem }
 .diagram { display: block; width: 100%; border-radius: var(--radius); background: #fbefd5 }
 

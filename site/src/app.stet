@@ -50,6 +50,8 @@ view Page() {
     </header>
     <main>
       <tabs.Panel id="screens">
+        // A link scrolls to the element that it names, which has to be there before its screen is.
+        for each_screen in Screen.all { <span id={each_screen.name} class="screen-top"></span> }
         if draft.is_unsaved {
           <p class="alert danger" role="alert">"Your changes couldn't be saved on this device."</p>
         }
