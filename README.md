@@ -264,12 +264,12 @@ Tests of "many designs" draw their cuts, heights, widths and looks at random (ra
 - **A move can be called off,** by each key, on all five sliders, both scissors and a pupil in either
   picture. A pupil and the long cut stay under the pointer through a scroll (workshop/dragging.tests).
 - **A tap moves nothing, and a finger's drag does as the mouse's does,** for many paths on each kind of
-  handle (workshop/touch.tests).
+  handle (workshop/touch.tests). A pen has examples (test/touch.py).
 - **Two fingers change nothing,** on each kind of handle and in either order, even after a drag has begun
-  (workshop/touch.tests). Spreading them zooms the page (test/pinch.py). All touch is emulated, and none
+  (workshop/touch.tests). Spreading them zooms the page (test/touch.py). All touch is emulated, and none
   has been tried on a real phone.
-- **Keys and sliders go to the picked pupil,** for eight ways of picking, and through a change of tab. On each
-  kind of handle, keys in and after a finger's drag agree with the mouse's (workshop/picking.tests).
+- **Keys and sliders go to the picked pupil,** for eight ways of picking, and through a change of tab. On
+  each kind of handle, keys in and after a finger's drag agree with the mouse's (workshop/picking.tests).
 - **Finishing, solving and the band agree with a slow search** that tries every height, ties included, in
   many designs with nine pupils pinned. With no pins, solving gives the usual heights (solver.tests,
   pins.tests). The band's shading is measured in Chromium (workshop/band.tests).

@@ -1,5 +1,5 @@
 #!/usr/bin/env python3
-"""A pinch on the workshop's pictures zooms the page, and changes nothing in the design."""
+"""A pinch on the workshop's pictures zooms the page. Neither it nor a tap changes the design."""
 import contextlib
 import math
 
@@ -90,3 +90,19 @@ with workshop_on_a_phone() as tab:
             next_frame(tab)
             pinch(tab, drag_up(tab, first, pixels), middle_of(tab, second))
             expect_only_a_zoom(tab, f"a pinch on {first} and {second}, after a drag of {pixels} pixels,")
+
+with workshop_on_a_phone() as tab:
+    # Chromium rounds these two points on Dev to a little more than 8 pixels apart.
+    x, _ = middle_of(tab, "#pupil-3")
+    touch(tab, "touchStart", (x, 251.7))
+    touch(tab, "touchMove", (x, 259.7))
+    touch(tab, "touchEnd")
+    tab.wait_until("document.querySelector('#pupil-3.selected') != null")
+    assert heights(tab) == SAMPLE_HEIGHTS, f"a slip of 8 pixels left the heights {heights(tab)}"
+
+    x, y = middle_of(tab, CLEO)
+    for pixels, expected in [(8, 60), (10, 80)]:
+        for kind, rise in [("mousePressed", 0), ("mouseMoved", pixels), ("mouseReleased", pixels)]:
+            tab.call("Input.dispatchMouseEvent", type=kind, pointerType="pen", button="left", x=x, y=y - rise)
+            next_frame(tab)
+        assert heights(tab)[2] == expected, f"a pen that rose {pixels} pixels left Cleo at {heights(tab)[2]}"
