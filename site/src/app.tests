@@ -1,5 +1,6 @@
-import test_tabs { css, open_blank_tab, open_tab }
+import test_tabs { css, open_tab }
 import ./reading { drawn_top }
+import ./workshop/gestures { open_with_a_touch_screen }
 
 with test_tabs
 
@@ -16,10 +17,7 @@ test "on a phone, a link from the workshop shows the button that it's for" {
   set_time_limit(120s)
   (width, height) = each((844, 390), (390, 664), (375, 553))
   for (link, button) in [("print it", "Print the puzzle"), ("Try it out", "Swap the top pieces")] {
-    tab = open_blank_tab()
-    tab.add_touch_screen()
-    tab.resize(width, height)
-    tab.visit("/#make")
+    tab = open_with_a_touch_screen(width: width, height: height)
     tab.tap(link)
     box = tab.bounding_box(button)
     expect tab.bounding_box(css("body")).y == 0.0

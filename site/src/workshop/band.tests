@@ -1,6 +1,7 @@
 import test_tabs { BrowserTab, css, open_tab }
 import ../rules/random_designs { finished_design }
-import ./maker { band_of, nudge, pin, point_past, put, take_hold, unpin }
+import ./gestures { take_hold }
+import ./maker { band_of, nudge, pin, put, unpin }
 
 fn can_stand(pupil: Str, heights: Str) -> Text {
   "{pupil} can stand with {heights} cm above the cut."
@@ -73,7 +74,7 @@ test "the band is shaded over the picked pupil, and keeps up with a drag of a cu
 
   tab.focus("Kit")
   expect shaded_heights(tab, "Kit") == run_of(122, 127)
-  point_past(tab, take_hold(tab, "The long cut"), -25.0)
+  take_hold(tab, "The long cut").move_diagonally(-25.0)
   expect shaded_heights(tab, "Kit") == run_of(122, 125)
   expect tab.is_visible(can_stand("Kit", "122 to 125"))
 }

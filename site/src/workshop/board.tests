@@ -1,19 +1,9 @@
-import test_tabs { BrowserTab, css, open_blank_tab, open_tab }
+import test_tabs { BrowserTab, css, open_tab }
 import ../reading { drawn_top, numbers }
+import ./gestures { centimeter, drag, grips_of_a_pupil, open_with_a_touch_screen, take_hold }
 import ./maker { walk_to }
 
 with test_tabs
-
-// Presses the middle of a handle, and moves the pointer by this many millimeters of the picture.
-fn pull(tab: BrowserTab, handle: Str, right: F64 = 0.0, down: F64 = 0.0) {
-  page = tab.bounding_box(css("body"))
-  grip = tab.bounding_box(handle)
-  scale = tab.bounding_box(css(".board-printed .board")).width / 6760.0
-  (x, y) = (grip.x + grip.width / 2.0 - page.x, grip.y + grip.height / 2.0 - page.y)
-  tab.point_at(css("body"), x, y)
-  tab.pointer_down()
-  tab.point_at(css("body"), x + right * scale, y + down * scale)
-}
 
 fn tops(tab: BrowserTab, column: Int) -> List<F64> {
   [drawn_top(tab, ".board-printed", column), drawn_top(tab, ".board-swapped", column)]
@@ -22,9 +12,10 @@ fn tops(tab: BrowserTab, column: Int) -> List<F64> {
 test "a dragged pupil moves in both pictures, and stays put once let go" {
   tab = open_tab("/#make")
   expect tops(tab, 0) == [660.0, 660.0]
-  pull(tab, "Ada", right: 900.0, down: 300.0)
+  hand = take_hold(tab, "Ada")
+  hand.move(right: 90.0 * centimeter(tab), down: 30.0 * centimeter(tab))
   expect tops(tab, 0) == [960.0, 960.0]
-  tab.pointer_up()
+  hand.let_go()
   tab.hover("Kit")
   expect tops(tab, 0) == [960.0, 960.0]
 }
@@ -32,8 +23,7 @@ test "a dragged pupil moves in both pictures, and stays put once let go" {
 test "dragging the child on the vaulting box down moves a head to another column" {
   tab = open_tab("/#make")
   expect tab.texts(css("figcaption b")) == ["12 heads", "13 heads"]
-  pull(tab, css("[data-upper='10']"), down: 1100.0)
-  tab.pointer_up()
+  drag(tab, css("[data-upper='10']"), down: 110.0 * centimeter(tab))
   expect tops(tab, 11) == [1460.0, 1460.0]
 
   // Kit's head is now on the base, underneath the whole of Dev.
@@ -43,17 +33,16 @@ test "dragging the child on the vaulting box down moves a head to another column
 
 test "Escape puts a pupil back, and ends the drag" {
   tab = open_tab("/#make")
-  pull(tab, css("[data-lower='0']"), down: 300.0)
+  hand = take_hold(tab, css("[data-lower='0']"))
+  hand.move(down: 30.0 * centimeter(tab))
   tab.press("escape")
   tab.point_at(css(".board-swapped .board"), 20.0, 20.0)
-  tab.pointer_up()
+  hand.let_go()
   expect tops(tab, 0) == [660.0, 660.0]
 }
 
 test "a second finger can't take over, and a canceled touch puts the pupil back" {
-  tab = open_blank_tab()
-  tab.add_touch_screen()
-  tab.visit("/#make")
+  tab = open_with_a_touch_screen()
   tab.finger_down("Cleo", 20.0, 20.0)
   tab.finger_down("Kit", 20.0, 20.0, finger: 2)
   tab.finger_move("Kit", 20.0, 60.0, finger: 2)
@@ -70,10 +59,8 @@ test "a second finger can't take over, and a canceled touch puts the pupil back"
 
 test "the short cut snaps to a gap between pupils, and the long cut stops at its limit" {
   tab = open_tab("/#make")
-  pull(tab, "The short cut", right: 900.0)
-  tab.pointer_up()
-  pull(tab, "The long cut", down: -900.0)
-  tab.pointer_up()
+  drag(tab, "The short cut", right: 90.0 * centimeter(tab))
+  drag(tab, "The long cut", down: -90.0 * centimeter(tab))
   for board in [".board-printed", ".board-swapped"] {
     expect numbers(tab, "{board} .piece-left svg", "viewBox") == [0.0, 0.0, 7.0 * 520.0, 1400.0]
   }
@@ -137,14 +124,14 @@ test "the arrow keys move Cleo once she's been clicked in the swapped picture" {
   expect tops(tab, 2) == [1010.0, 1010.0]
 }
 
+// Each turn raises a pupil 4 cm, so Kit has no lower half left after his second.
 test "the arrow keys carry on from a drag, whichever part of a pupil was dragged" {
   set_time_limit(120s)
   tab = open_tab("/#make")
-  for handle in ["data-upper='", "data-lower='", "id='pupil-"] {
+  for grip in grips_of_a_pupil {
     for id in 0..12 {
       top = drawn_top(tab, ".board-printed", column_of(id))
-      pull(tab, css("[{handle}{id}']"), down: -50.0)
-      tab.pointer_up()
+      drag(tab, grip.target_for(id), down: -5.0 * centimeter(tab))
       tab.press("down")
       expect tops(tab, column_of(id)) == [top - 40.0, top - 40.0]
     }

@@ -1,28 +1,23 @@
-import test_tabs { BrowserTab, css, open_blank_tab, open_tab }
+import test_tabs { BrowserTab, css, open_tab }
 import ../reading { drawn_top, numbers }
-import ./maker { point_past, take_hold }
+import ./gestures {
+  Grip, Point, along, centimeter, open_with_a_touch_screen, take_hold, take_hold_at,
+}
 
 with test_tabs
 
 // How many millimeters of Ada are above the cut.
 fn ada(tab: BrowserTab) -> F64 { numbers(tab, "#pupil-0", "aria-valuenow")[0] }
 
-// Puts the pointer this far along a slider.
-fn point_along(tab: BrowserTab, slider: Str, fraction: F64) {
-  track = tab.bounding_box(slider)
-  tab.point_at(slider, fraction * track.width, track.height / 2.0)
-}
-
 test "Escape or Ctrl+Z puts back a slide, and not the step before it" {
   tab = open_tab("/#make")
   tab.press_in("Ada", "down")
-  point_along(tab, "Above the cut", 0.7)
-  tab.pointer_down()
-  point_along(tab, "Above the cut", 0.3)
+  hand = take_hold_at(tab, along(tab, "Above the cut", 0.7))
+  hand.move_to(along(tab, "Above the cut", 0.3))
   expect 300.0 < ada(tab) < 450.0
   tab.press(each("escape", "ctrl+z"))
-  point_along(tab, "Above the cut", 0.1)
-  tab.pointer_up()
+  hand.move_to(along(tab, "Above the cut", 0.1))
+  hand.let_go()
   expect ada(tab) == 930.0
   if each(true, false) {
     tab.reload()
@@ -47,11 +42,6 @@ test "Ctrl+Z puts back a drag, and not the step before it" {
 const sliders: List<Text> = [
   "Above the cut", "Width of head", "Width of body", "Width of arms", "Width of legs",
 ]
-
-// The three parts of Ada that can be dragged, and the scissors.
-fn grips() -> List<Text> {
-  ["Ada", css("[data-upper='0']"), css("[data-lower='0']"), "The long cut", "The short cut"]
-}
 
 // Ada's height and widths, where the sliders' thumbs are, the cuts, and what's saved.
 fn state_of(tab: BrowserTab) -> (List<Text>, List<Text>, List<F64>, Text?) {
@@ -84,20 +74,20 @@ test "on any slider or handle, a move that's called off leaves the design, Undo 
   tab = open_tab("/#make")
   take_two_steps_and_undo_one(tab)
   before = state_of(tab)
-  for control in sliders + grips() {
-    start = take_hold(tab, control)
-    point_past(tab, start, 50.0)
+  for control in sliders + Grip.all.map(grip => grip.target_for(0)) {
+    hand = take_hold(tab, control)
+    hand.move_diagonally(50.0)
     expect state_of(tab) != before
 
     // A key that's held down repeats.
     for pixels in [-30.0, 80.0] {
       tab.press(key)
       expect state_of(tab) == before
-      point_past(tab, start, pixels)
+      hand.move_diagonally(pixels)
       expect state_of(tab) == before
     }
 
-    tab.pointer_up()
+    hand.let_go()
     expect state_of(tab) == before
     expect_the_same_steps(tab)
   }
@@ -106,23 +96,21 @@ test "on any slider or handle, a move that's called off leaves the design, Undo 
 test "a slider that was called off keeps the focus, and its next slide is one step" {
   tab = open_tab("/#make")
   tab.focus("Ada")
-  point_past(tab, take_hold(tab, "Above the cut"), 50.0)
+  take_hold(tab, "Above the cut").move_diagonally(50.0)
   tab.press("escape")
   tab.pointer_up()
   expect tab.is_focused("Above the cut")
 
-  start = take_hold(tab, "Above the cut")
-  for pixels in [-20.0, -40.0] { point_past(tab, start, pixels) }
-  tab.pointer_up()
+  hand = take_hold(tab, "Above the cut")
+  for pixels in [-20.0, -40.0] { hand.move_diagonally(pixels) }
+  hand.let_go()
   expect ada(tab) < 650.0
   tab.press("ctrl+z")
   expect ada(tab) == 940.0 and tab.is_disabled("Undo")
 }
 
 test "a finger's move is called off too, even if the focus has gone to a field" {
-  tab = open_blank_tab()
-  tab.add_touch_screen()
-  tab.visit("/#make")
+  tab = open_with_a_touch_screen()
   take_two_steps_and_undo_one(tab)
   before = state_of(tab)
   tab.finger_down("Above the cut", 100.0, 8.0)
@@ -145,9 +133,7 @@ test "a finger's move is called off too, even if the focus has gone to a field" 
 }
 
 test "a second finger on a slider doesn't keep a drag that's then called off" {
-  tab = open_blank_tab()
-  tab.add_touch_screen()
-  tab.visit("/#make")
+  tab = open_with_a_touch_screen()
   take_two_steps_and_undo_one(tab)
   before = state_of(tab)
   tab.finger_down("Ada", 20.0, 20.0)
@@ -162,9 +148,7 @@ test "a second finger on a slider doesn't keep a drag that's then called off" {
 }
 
 test "a slide is called off by an interrupted touch, or by leaving the workshop" {
-  tab = open_blank_tab()
-  tab.add_touch_screen()
-  tab.visit("/")
+  tab = open_with_a_touch_screen(address: "/")
   tab.click("Make your own")
   take_two_steps_and_undo_one(tab)
   before = state_of(tab)
@@ -190,27 +174,21 @@ fn scroll(tab: BrowserTab, pixels: F64) {
   expect tab.bounding_box(css("body")).y == top - pixels
 }
 
-// How many pixels a centimeter of the picture takes.
-fn centimeter(tab: BrowserTab) -> F64 {
-  tab.bounding_box(css(".board-printed .board")).width / 676.0
-}
-
 test "after a scroll, the pointer is where it was on Ada's head" {
   tab = open_tab("/#make")
   tab.resize(1400, 600)
   ada_box = tab.bounding_box("Ada")
-  start = (ada_box.x + 20.0, ada_box.y + 30.0)
-  point_past(tab, start, 0.0)
-  tab.pointer_down()
+  hand = take_hold_at(tab, Point { x: ada_box.x + 20.0, y: ada_box.y + 30.0 })
   scroll(tab, 40.0)
-  point_past(tab, start, 2.0)
-  expect (start.1 + 2.0 - tab.bounding_box("Ada").y - 30.0).abs() <= centimeter(tab)
+  hand.move_diagonally(2.0)
+  expect (hand.start.y + 2.0 - tab.bounding_box("Ada").y - 30.0).abs() <= centimeter(tab)
 }
 
-// How far down the window an edge of a grip is. The long cut makes the other edge of a half.
-fn edge_of(tab: BrowserTab, grip: Str) -> F64 {
-  box = tab.bounding_box(grip)
-  if grip == css("[data-lower='0']") { box.y + box.height } else { box.y }
+// How far down the window an edge of one of Ada's grips is. The long cut makes the other edge of a
+// half.
+fn edge_of(tab: BrowserTab, grip: Grip) -> F64 {
+  box = tab.bounding_box(grip.target_for(0))
+  if grip == :lower_half { box.y + box.height } else { box.y }
 }
 
 test "whatever is held stays under the pointer, as the page scrolls either way" {
@@ -219,27 +197,27 @@ test "whatever is held stays under the pointer, as the page scrolls either way" 
   tab = open_tab("/#make")
   tab.resize(width, height)
   scroll(tab, 100.0)
-  for grip in grips().filter(it => it != "The short cut") {
+  for grip in Grip.all.filter(it => it != :short_cut) {
     edge = edge_of(tab, grip)
-    start = take_hold(tab, grip)
+    hand = take_hold(tab, grip.target_for(0))
     for index, pixels in [8.0, -20.0, 12.0] {
       scroll(tab, pixels)
-      point_past(tab, start, F64(index))
+      hand.move_diagonally(F64(index))
       expect (edge_of(tab, grip) - edge - F64(index)).abs() <= centimeter(tab)
     }
 
     tab.press("escape")
-    tab.pointer_up()
+    hand.let_go()
   }
 }
 
 test "a scroll takes a pupil no further than the picture has room for" {
   tab = open_tab("/#make")
   tab.resize(1400, 400)
-  start = take_hold(tab, "Ada")
+  hand = take_hold(tab, "Ada")
   scroll(tab, 150.0)
-  point_past(tab, start, 1.0)
-  tab.pointer_up()
+  hand.move_diagonally(1.0)
+  hand.let_go()
   expect drawn_top(tab, ".board-printed", 0) == 1650.0
 }
 
@@ -250,7 +228,7 @@ test "a press in the swapped picture doesn't scroll to the printed one, or move 
   scroll(tab, each(300.0, 500.0))
   grip = css("[data-upper='0']")
   before = tab.bounding_box(grip)
-  point_past(tab, take_hold(tab, grip), 0.25)
+  take_hold(tab, grip).move_diagonally(0.25)
   expect tab.bounding_box(grip) == before
   tab.pointer_up()
   expect ada(tab) == 940.0 and tab.is_focused("Ada")
@@ -263,13 +241,13 @@ test "a drag that shortens the list of bad joins doesn't scroll the page" {
   tab.click("Start from a row")
   tab.scroll_by(css("body"), 0.0, 2000.0)
   board = tab.bounding_box(css(".board-printed .board"))
-  start = take_hold(tab, "Juno")
+  hand = take_hold(tab, "Juno")
   for _ in 0..2 {
-    point_past(tab, start, -5.0 * centimeter(tab))
+    hand.move_diagonally(-5.0 * centimeter(tab))
     expect tab.count(css(".report li")) == 12
     expect tab.bounding_box(css(".board-printed .board")) == board
   }
 
-  tab.pointer_up()
+  hand.let_go()
   expect tab.value("Above the cut") == "700"
 }

@@ -1,5 +1,6 @@
 import test_tabs { BrowserTab, css, open_tab }
 import ../reading { drawn_top, numbers }
+import ./gestures { along, take_hold_at }
 
 with test_tabs
 
@@ -54,20 +55,16 @@ fn raise_kit_to_the_ceiling() -> BrowserTab {
   tab
 }
 
-// Drags a slider through these fractions of its length.
-fn slide(tab: BrowserTab, slider: Str, stops: [F64]) {
-  track = tab.bounding_box(slider)
-  for index, stop in stops {
-    tab.point_at(slider, 1.0 + stop * (track.width - 2.0), track.height / 2.0)
-    if index == 0 { tab.pointer_down() }
-  }
-
-  tab.pointer_up()
+// Slides from one fraction of a slider's length to another, by way of its middle.
+fn slide_through_the_middle(tab: BrowserTab, slider: Str, from: F64, to: F64) {
+  hand = take_hold_at(tab, along(tab, slider, from))
+  for stop in [0.5, to] { hand.move_to(along(tab, slider, stop)) }
+  hand.let_go()
 }
 
 test "a slide that ends where it began is kept too" {
   tab = raise_kit_to_the_ceiling()
-  slide(tab, "Above the cut", [1.0, 0.5, 1.0])
+  slide_through_the_middle(tab, "Above the cut", 1.0, 1.0)
   expect drawn_top(tab, ".board-printed", 11) == 300.0
   tab.reload()
   expect drawn_top(tab, ".board-printed", 11) == 300.0
@@ -80,7 +77,7 @@ test "wherever a slider is let go, what's drawn is what's kept" {
   head = ".board-printed .piece-base [data-column='11'] [data-part='head']"
   for (from, to) in [(1.0, 1.0), (1.0, 0.0), (0.0, 0.0), (0.0, 0.7), (0.7, 0.7)] {
     tab.focus("Kit")
-    slide(tab, slider, [from, 0.5, to])
+    slide_through_the_middle(tab, slider, from, to)
     drawn = (drawn_top(tab, ".board-printed", 11), numbers(tab, head, "points"))
     tab.reload()
     expect (drawn_top(tab, ".board-printed", 11), numbers(tab, head, "points")) == drawn

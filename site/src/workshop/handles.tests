@@ -1,7 +1,8 @@
 // Pins, and the moves that they stop.
 import test_tabs { BrowserTab, css, open_tab, wait }
 import ../reading { drawn_top }
-import ./maker { heights, nudge, pin, pinned, point_past, put, sample_heights, take_hold, unpin }
+import ./gestures { grips_of_a_pupil, take_hold }
+import ./maker { heights, nudge, pin, pinned, put, sample_heights, unpin }
 
 with test_tabs
 
@@ -37,8 +38,8 @@ test "a pupil who is clear of the cut has one pin in the swapped picture" {
 test "drags, keys and the slider leave a pinned pupil where they are, and add no step" {
   tab = open_tab("/#make")
   pin(tab, "Ben")
-  for control in ["Ben", css("[data-upper='1']"), css("[data-lower='1']"), "Above the cut"] {
-    point_past(tab, take_hold(tab, control), 50.0)
+  for control in grips_of_a_pupil.map(grip => grip.target_for(1)) + ["Above the cut"] {
+    take_hold(tab, control).move_diagonally(50.0)
     expect heights(tab) == sample_heights
     tab.pointer_up()
   }
@@ -148,25 +149,25 @@ test "no button in the workshop moves a pinned pupil, or unpins them" {
 
 test "a pupil who is pinned in the middle of a drag stays there, even if it's called off" {
   tab = open_tab("/#make")
-  start = take_hold(tab, "Ada")
-  point_past(tab, start, 20.0)
+  hand = take_hold(tab, "Ada")
+  hand.move_diagonally(20.0)
   held = heights(tab)
   expect held != sample_heights
   tab.press_in("Pin this height", "space")
-  point_past(tab, start, 60.0)
+  hand.move_diagonally(60.0)
   if each(true, false) { tab.press("escape") }
-  tab.pointer_up()
+  hand.let_go()
   expect pinned(tab) == ["Ada"] and heights(tab) == held
 }
 
 test "a pin from another tab stops a drag in this one" {
   (first, second) = (open_tab("/#make"), open_tab("/#make"))
-  start = take_hold(first, "Ada")
-  point_past(first, start, 20.0)
+  hand = take_hold(first, "Ada")
+  hand.move_diagonally(20.0)
   pin(second, "Ada")
   wait(1s)
-  point_past(first, start, 60.0)
-  first.pointer_up()
+  hand.move_diagonally(60.0)
+  hand.let_go()
   wait(1s)
   expect pinned(first) == ["Ada"] and heights(first) == sample_heights
   expect heights(second) == sample_heights

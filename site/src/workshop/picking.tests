@@ -1,9 +1,7 @@
 // Who gets the keys and the sliders.
 import test_tabs { BrowserTab, css }
-import ./maker {
-  Grip, heights, layout, open_on_a_phone, picked, point_past, sample_heights, slide, take_hold,
-  touch,
-}
+import ./gestures { Grip, Pointer, drag, open_on_a_phone, take_hold }
+import ./maker { heights, layout, picked, sample_heights }
 
 with test_tabs
 
@@ -18,8 +16,7 @@ test "after a tap on Ada and a finger's drag of Cleo, Cleo stays picked and gets
   (pixels, dragged_to) = each((10.0, 80), (20.0, 101))
   tab = open_on_a_phone()
   tab.tap("Ada")
-  slide(tab, touch(tab, "Cleo"), down: -pixels)
-  tab.finger_up()
+  drag(tab, "Cleo", down: -pixels, using: :finger)
   go_to_another_tab_and_back(tab)
   expect picked(tab) == "Cleo"
   tab.press("up")
@@ -32,10 +29,11 @@ test "a letter that's typed during a finger's drag doesn't go in the name, or ke
   tab = open_on_a_phone()
   tab.tap("Name and dress")
   tab.tap("Name")
-  slide(tab, touch(tab, "Esme"), down: -25.0)
+  finger = take_hold(tab, "Esme", using: :finger)
+  finger.move(down: -25.0)
   expect heights(tab)[4] > 70
   for key in ["e", "escape"] { tab.press(key) }
-  tab.finger_up()
+  finger.let_go()
   expect heights(tab) == sample_heights and picked(tab) == "Esme" and tab.is_disabled("Undo")
 }
 
@@ -45,17 +43,12 @@ fn drag_and_press(
   grip: Grip,
   pixels: F64,
   keys: (Text, Text),
-  by_finger: Bool,
+  pointer: Pointer,
 ) -> (List<F64>, List<Text>, Text, Text) {
-  start = if by_finger { touch(tab, grip.target()) } else { take_hold(tab, grip.target()) }
-  if by_finger {
-    slide(tab, start, right: pixels, down: pixels)
-  } else {
-    point_past(tab, start, pixels)
-  }
-
+  hand = take_hold(tab, grip.target(), using: pointer)
+  hand.move_diagonally(pixels)
   tab.press(keys.0)
-  if by_finger { tab.finger_up() } else { tab.pointer_up() }
+  hand.let_go()
   tab.press(keys.1)
   (layout(tab), tab.texts(css(".name-tag")), picked(tab), tab.name_of(css(":focus")))
 }
@@ -73,12 +66,12 @@ test "from the start of a finger's drag, keys act as with the mouse, whatever wa
     ("The long cut", 30.0, "left", "down"),
     ("Name and dress", 30.0, "escape", "right"),
   ] {
-    [by_mouse, by_finger] = [false, true].map(is_finger => {
+    [by_mouse, by_finger] = [Pointer.mouse, :finger].map(pointer => {
       tab.store(:unsent, "extra-pupil", none)
       tab.reload()
       for control in ["Name and dress", tapped] { tab.tap(control) }
       tab.scroll_by(css("body"), 0.0, -2000.0)
-      drag_and_press(tab, grip, pixels, (during, after), is_finger)
+      drag_and_press(tab, grip, pixels, (during, after), pointer)
     }) else panic("there are two")
 
     expect by_finger == by_mouse
@@ -90,17 +83,12 @@ type Picking = tap | drag | drag_a_half | pinch | arrow | bad_join | trade | tra
 fn pick_someone_else(tab: BrowserTab, way: Picking) {
   match way {
     :tap => tab.tap("Finn")
-    :drag | :drag_a_half => {
-      slide(
-        tab,
-        touch(tab, if way == :drag { "Finn" } else { css("[data-upper='5']") }),
-        down: 30.0,
-      )
-      tab.finger_up()
-    }
+    :drag => drag(tab, "Finn", down: 30.0, using: :finger)
+    :drag_a_half => drag(tab, css("[data-upper='5']"), down: 30.0, using: :finger)
     :pinch => {
-      for index, pupil in ["Finn", "Kit"] { _ = touch(tab, pupil, finger: index + 1) }
-      for finger in [1, 2] { tab.finger_up(finger: finger) }
+      first = take_hold(tab, "Finn", using: :finger)
+      second = take_hold(tab, "Kit", using: :second_finger)
+      for finger in [first, second] { finger.let_go() }
     }
     :arrow => tab.press("right")
     :bad_join => tab.tap(css(".report li:last-child button"))

@@ -1,10 +1,8 @@
 // What fingers do to the pictures, on a phone.
 import random
 import test_tabs { BrowserTab, css }
-import ./maker {
-  Grip, heights, layout, open_on_a_phone, picked, point_past, sample_heights, slide, take_hold,
-  touch,
-}
+import ./gestures { Grip, drag, open_on_a_phone, take_hold }
+import ./maker { heights, layout, picked, sample_heights }
 
 with test_tabs
 
@@ -16,8 +14,7 @@ fn expect_the_sample(tab: BrowserTab) {
 test "a tap that slips picks Ben, and moves neither him nor the scissors" {
   tab = open_on_a_phone()
   for (grip, pixels) in [("Ben", 1.0), ("Ben", 8.0), ("The long cut", 5.0)] {
-    slide(tab, touch(tab, grip), down: pixels)
-    tab.finger_up()
+    drag(tab, grip, down: pixels, using: :finger)
     expect picked(tab) == "Ben"
     expect_the_sample(tab)
   }
@@ -25,15 +22,14 @@ test "a tap that slips picks Ben, and moves neither him nor the scissors" {
 
 test "a finger's drag is measured from where it came down, even once it's back near there" {
   tab = open_on_a_phone()
-  slide(tab, touch(tab, "Cleo"), down: -10.0)
-  tab.finger_up()
+  drag(tab, "Cleo", down: -10.0, using: :finger)
   expect heights(tab)[2] == 80
   tab.click("Undo")
   expect heights(tab)[2] == 60 and tab.is_disabled("Undo")
 
-  start = touch(tab, "Cleo")
-  for pixels in [-10.0, -2.0] { slide(tab, start, down: pixels) }
-  tab.finger_up()
+  finger = take_hold(tab, "Cleo", using: :finger)
+  for pixels in [-10.0, -2.0] { finger.move(down: pixels) }
+  finger.let_go()
   expect heights(tab)[2] == 64
 }
 
@@ -49,26 +45,26 @@ test "the mouse drags from its first pixel" {
 // Each point of the path is so many pixels right of where the finger comes down, and so many below.
 fn expect_a_tap_or_the_mouses_drag(tab: BrowserTab, grip: Grip, path: [(Int, Int)]) {
   at_rest = layout(tab)
-  start = take_hold(tab, grip.target())
+  mouse = take_hold(tab, grip.target())
   var by_mouse = List<List<F64>>()
   for (right, down) in path {
-    point_past(tab, (start.0 + F64(right), start.1 + F64(down)), 0.0)
+    mouse.move(right: F64(right), down: F64(down))
     by_mouse.push(layout(tab))
   }
 
   tab.press("escape")
-  tab.pointer_up()
+  mouse.let_go()
 
-  _ = touch(tab, grip.target())
+  finger = take_hold(tab, grip.target(), using: :finger)
   var is_drag = false
   for index, (right, down) in path {
-    slide(tab, start, right: F64(right), down: F64(down))
+    finger.move(right: F64(right), down: F64(down))
     if right * right + down * down > 8 * 8 { is_drag = true }
     expect layout(tab) == if is_drag { by_mouse[index] } else { at_rest }
   }
 
   held = layout(tab)
-  tab.finger_up()
+  finger.let_go()
   expect layout(tab) == held
   if held != at_rest { tab.click("Undo") }
   expect layout(tab) == at_rest and tab.is_disabled("Undo")
@@ -92,22 +88,22 @@ test "a finger moves nothing until it's been over 8 pixels away, and then does a
 test "the 8 pixels are in a straight line, however far the finger wanders inside them" {
   set_time_limit(120s)
   tab = open_on_a_phone()
-  expect_a_tap_or_the_mouses_drag(tab, :whole_cleo, [(0, 8), (0, -8), (5, 6), (6, 6)])
+  expect_a_tap_or_the_mouses_drag(tab, :whole, [(0, 8), (0, -8), (5, 6), (6, 6)])
   expect_a_tap_or_the_mouses_drag(tab, :long_cut, [(8, 0), (0, 3), (8, 1), (0, 3)])
 }
 
 test "a pinch on Cleo and Ivo moves neither, even if it began as a drag of Cleo" {
   tab = open_on_a_phone()
-  cleo = touch(tab, "Cleo")
+  cleo = take_hold(tab, "Cleo", using: :finger)
   if each(false, true) {
-    slide(tab, cleo, down: -10.0)
+    cleo.move(down: -10.0)
     expect heights(tab)[2] == 80
   }
 
-  ivo = touch(tab, "Ivo", finger: 2)
-  slide(tab, cleo, right: -30.0, down: 10.0)
-  slide(tab, ivo, right: 60.0, finger: 2)
-  for finger in [1, 2] { tab.finger_up(finger: finger) }
+  ivo = take_hold(tab, "Ivo", using: :second_finger)
+  cleo.move(right: -30.0, down: 10.0)
+  ivo.move(right: 60.0)
+  for finger in [cleo, ivo] { finger.let_go() }
   expect_the_sample(tab)
 }
 
@@ -124,14 +120,14 @@ test "once two fingers have been down together, neither changes the design, whic
     (grip, 30.0, bare_picture),
     (bare_picture, 0.0, grip),
   ] {
-    for (lifted, left) in [(1, 2), (2, 1)] {
-      start = touch(tab, first)
-      slide(tab, start, right: pixels, down: pixels)
-      starts = [start, touch(tab, second, finger: 2)]
+    for (lifted, left) in [(0, 1), (1, 0)] {
+      finger = take_hold(tab, first, using: :finger)
+      finger.move_diagonally(pixels)
+      fingers = [finger, take_hold(tab, second, using: :second_finger)]
       expect layout(tab) == at_rest
-      tab.finger_up(finger: lifted)
-      slide(tab, starts[left - 1], right: 20.0, down: 20.0, finger: left)
-      tab.finger_up(finger: left)
+      fingers[lifted].let_go()
+      fingers[left].move_diagonally(20.0)
+      fingers[left].let_go()
       expect layout(tab) == at_rest and tab.is_disabled("Undo")
     }
   }

@@ -1,7 +1,6 @@
 import test_tabs { BrowserTab, css, open_tab, wait }
-import ./maker {
-  heights, picked, pin, pinned, point_past, put, sample_heights, take_hold, unpin, walk_to,
-}
+import ./gestures { take_hold }
+import ./maker { heights, picked, pin, pinned, put, sample_heights, unpin, walk_to }
 
 with test_tabs
 
@@ -240,12 +239,12 @@ test "Trade acts on the pupil that the list shows, and a second press trades bac
 test "a trade in the middle of a drag calls the drag off, and is still one step" {
   tab = open_tab("/#make")
   choose(tab, "Ben", "11. Kit")
-  start = take_hold(tab, "Ben")
-  point_past(tab, start, -20.0)
+  hand = take_hold(tab, "Ben")
+  hand.move_diagonally(-20.0)
   expect heights(tab) != sample_heights
   tab.press_in("Trade", "enter")
-  point_past(tab, start, -40.0)
-  tab.pointer_up()
+  hand.move_diagonally(-40.0)
+  hand.let_go()
   expect names(tab) == kit_for_ben and heights(tab) == sample_heights and picked(tab) == "Ben"
   tab.click("Undo")
   expect is_the_sample(tab) and tab.is_disabled("Undo")

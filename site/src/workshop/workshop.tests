@@ -2,9 +2,8 @@
 import json
 import test_tabs { BrowserTab, css, open_tab, wait }
 import ../rules/design { Design }
-import ./maker {
-  heights, nudge, pin, pinned, point_past, put, sample_heights, take_hold, unpin, walk_to,
-}
+import ./gestures { take_hold }
+import ./maker { heights, nudge, pin, pinned, put, sample_heights, unpin, walk_to }
 
 with test_tabs
 
@@ -164,7 +163,7 @@ test "the list of moves outlasts whatever leaves the design alone" {
   wait(1s)
   expect moves(tab) == lowered_ada
 
-  point_past(tab, take_hold(tab, "Ben"), 20.0)
+  take_hold(tab, "Ben").move_diagonally(20.0)
   expect moves(tab) == []
   tab.press("escape")
   tab.pointer_up()
@@ -191,7 +190,7 @@ test "the list of moves goes for good at any change" {
 test "a spoiled pin is named while the cut is still held" {
   tab = open_tab("/#make")
   pin(tab, "Ben")
-  point_past(tab, take_hold(tab, "The long cut"), 8.0)
+  take_hold(tab, "The long cut").move_diagonally(8.0)
   expect clash(tab) == ["Ben can't stay pinned there."]
   tab.press("escape")
   expect tab.count(css(".report .alert")) == 0 and tab.is_visible(finished)
@@ -200,8 +199,7 @@ test "a spoiled pin is named while the cut is still held" {
 test "Ctrl+Z undoes a finish, though its button is then disabled" {
   tab = open_tab("/#make")
   put(tab, "Ada", 114)
-  _ = take_hold(tab, "Finish from here")
-  tab.pointer_up()
+  take_hold(tab, "Finish from here").let_go()
   wait(1s)
   expect heights(tab)[0] == 96
   tab.press("ctrl+z")
