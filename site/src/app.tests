@@ -1,6 +1,6 @@
 import test_tabs { css, open_tab }
-import ./reading { drawn_top }
 import ./workshop/gestures { open_with_a_touch_screen }
+import ./workshop/maker { top_of }
 
 with test_tabs
 
@@ -61,12 +61,12 @@ test "leaving the workshop in the middle of a drag puts the pupil back" {
   tab.point_at(css("#pupil-0"), 10.0, 10.0)
   tab.pointer_down()
   tab.point_at(css("#pupil-0"), 10.0, 60.0)
-  expect drawn_top(tab, ".board-printed", 0) > 660.0
+  expect top_of(tab, "Ada") > 660.0
   tab.back()
   tab.pointer_up()
   tab.click("Make your own")
   tab.hover(css("#pupil-1"))
-  expect drawn_top(tab, ".board-printed", 0) == 660.0
+  expect top_of(tab, "Ada") == 660.0
 }
 
 test "every screen fits a phone" {

@@ -1,5 +1,7 @@
 import test_tabs { css, open_tab, wait }
 import ./reading { numbers }
+import ./workshop/maker { unreadable }
+import ./workshop/saves { store_text }
 
 with test_tabs
 
@@ -31,13 +33,12 @@ test "the paper has the sheets and none of the controls, and the secret can be l
 }
 
 test "the notice of an unreadable design isn't printed" {
-  notice = "Your saved design couldn't be read, so another is shown."
   tab = open_tab("/#print")
-  tab.store(:unsent, "extra-pupil", "\{")
+  store_text(tab, "\{")
   tab.reload()
-  expect tab.is_visible(notice)
+  expect tab.is_visible(unreadable)
   tab.set_printing(true)
-  expect not tab.is_visible(notice) and tab.count(css(".paper-sheet")) == 2
+  expect not tab.is_visible(unreadable) and tab.count(css(".paper-sheet")) == 2
 }
 
 test "the saved picture is an SVG file with its cuts marked" {

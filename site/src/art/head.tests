@@ -2,6 +2,7 @@ import test_tabs { BoundingBox, BrowserTab, css, open_tab }
 import ../reading { numbers }
 import ../rules/body { Feature }
 import ../rules/look { Hairdo }
+import ../workshop/maker { finished }
 
 with test_tabs
 
@@ -58,7 +59,7 @@ test "the warning about glasses comes when the cut goes through them as they're 
   reach = numbers(tab, lens, "r")[0] + numbers(tab, lens, "stroke-width")[0] / 2.0
   for height in lowest..=highest {
     tab.type("Above the cut", "{10 * height}")
-    expect tab.is_visible("Finished! Every join fits.")
+    expect tab.is_visible(finished)
     is_cut = (F64(10 * height) - middle).abs() < reach
     expect tab.has_text(css(".report"), "{pupil}'s glasses") == is_cut
   }

@@ -1,7 +1,7 @@
 import test_tabs { BrowserTab, css, open_tab }
 import ../reading { drawn_top, numbers }
 import ./gestures { centimeter, drag, grips_of_a_pupil, open_with_a_touch_screen, take_hold }
-import ./maker { walk_to }
+import ./maker { picked, walk_to }
 
 with test_tabs
 
@@ -89,7 +89,7 @@ test "Tab leads from Cleo to Cleo's tools" {
   tab = open_tab("/#make")
   tab.focus("Cleo")
   walk_to(tab, "Fit the joins", "tab")
-  expect tab.texts(css(".inspector h2")) == ["Cleo"]
+  expect picked(tab) == "Cleo"
 }
 
 test "with only a keyboard, any pupil can be picked, widened, named and come back to" {
@@ -114,7 +114,7 @@ test "with only a keyboard, any pupil can be picked, widened, named and come bac
   walk_to(tab, "Name", "tab")
   tab.type("Name", "Zed")
   walk_to(tab, pupil, "shift+tab")
-  expect tab.texts(pupil) == ["Zed"] and tab.texts(css(".inspector h2")) == ["Zed"]
+  expect tab.texts(pupil) == ["Zed"] and picked(tab) == "Zed"
 }
 
 test "the arrow keys move Cleo once she's been clicked in the swapped picture" {

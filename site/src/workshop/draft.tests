@@ -1,11 +1,9 @@
 import json
 import test_tabs { BrowserTab, css, open_tab, wait }
-import ../reading { drawn_top }
-import ./maker { heights }
+import ./maker { heights, name_tags, screens, top_of, unreadable }
+import ./saves { saved_text, store_text }
 
 with test_tabs
-
-fn ada(tab: BrowserTab) -> F64 { drawn_top(tab, ".board-printed", 0) }
 
 test "a whole drag is one step, and a click is none" {
   tab = open_tab("/#make")
@@ -16,13 +14,13 @@ test "a whole drag is one step, and a click is none" {
   tab.pointer_down()
   for _ in 0..3 { tab.point_at(css("#pupil-0"), 10.0, 20.0) }
   tab.pointer_up()
-  dropped_at = ada(tab)
+  dropped_at = top_of(tab, "Ada")
   expect dropped_at > 660.0
 
   tab.click("Undo")
-  expect ada(tab) == 660.0 and tab.is_disabled("Undo")
+  expect top_of(tab, "Ada") == 660.0 and tab.is_disabled("Undo")
   tab.press("ctrl+shift+z")
-  expect ada(tab) == dropped_at and tab.is_disabled("Redo")
+  expect top_of(tab, "Ada") == dropped_at and tab.is_disabled("Redo")
 }
 
 test "going back to the sample can be undone" {
@@ -30,9 +28,9 @@ test "going back to the sample can be undone" {
   tab.press_in("Ada", "down")
   tab.click("Back to the sample")
   tab.click("Replace it")
-  expect ada(tab) == 660.0
+  expect top_of(tab, "Ada") == 660.0
   tab.press("ctrl+z")
-  expect ada(tab) == 670.0
+  expect top_of(tab, "Ada") == 670.0
 }
 
 fn rename_ada_to_zed() -> BrowserTab {
@@ -43,8 +41,6 @@ fn rename_ada_to_zed() -> BrowserTab {
   tab
 }
 
-fn first_name(tab: BrowserTab) -> Text { tab.texts(css(".name-tag"))[0] }
-
 test "going back to the sample asks first, and only Replace it replaces the class" {
   tab = rename_ada_to_zed()
   tab.click("Back to the sample")
@@ -52,13 +48,13 @@ test "going back to the sample asks first, and only Replace it replaces the clas
   expect tab.is_focused("Keep mine")
   if each(true, false) { tab.press("escape") } else { tab.click("Keep mine") }
   tab.reload()
-  expect first_name(tab) == "Zed"
+  expect name_tags(tab)[0] == "Zed"
 
   tab.click("Back to the sample")
   tab.click("Replace it")
-  expect first_name(tab) == "Ada"
+  expect name_tags(tab)[0] == "Ada"
   tab.click("Undo")
-  expect first_name(tab) == "Zed" and tab.is_disabled("Undo")
+  expect name_tags(tab)[0] == "Zed" and tab.is_disabled("Undo")
 }
 
 test "keeping my class leaves what can be undone and redone" {
@@ -68,18 +64,18 @@ test "keeping my class leaves what can be undone and redone" {
   tab.click("Back to the sample")
   tab.press("ctrl+z")
   tab.press(each("escape", "enter"))
-  expect tab.count(css("dialog")) == 0 and ada(tab) == 670.0
+  expect tab.count(css("dialog")) == 0 and top_of(tab, "Ada") == 670.0
   tab.click("Redo")
-  expect ada(tab) == 680.0
+  expect top_of(tab, "Ada") == 680.0
   for _ in 0..2 { tab.click("Undo") }
-  expect ada(tab) == 660.0 and tab.is_disabled("Undo")
+  expect top_of(tab, "Ada") == 660.0 and tab.is_disabled("Undo")
 }
 
 test "no one press of any button in the workshop loses the maker's class" {
   set_time_limit(120s)
   tab = rename_ada_to_zed()
   tab.press_in("Ben", "up")
-  text = tab.stored(:unsent, "extra-pupil") else panic("nothing was saved")
+  text = saved_text(tab) else panic("nothing was saved")
   buttons = tab.texts(css(".workshop button:enabled")).filter(label => label != "Undo")
   expect buttons.has("Back to the sample") and buttons.has("Solve it for me")
   expect buttons.has("Trade")
@@ -88,9 +84,8 @@ test "no one press of any button in the workshop loses the maker's class" {
     tab.click("Name and dress")
     tab.click(css(".workshop button", text: label))
     tab.reload()
-    expect tab.texts(css(".name-tag"))[..2]
-      == if label == "Trade" { ["Ben", "Zed"] } else { ["Zed", "Ben"] }
-    tab.store(:unsent, "extra-pupil", text)
+    expect name_tags(tab)[..2] == if label == "Trade" { ["Ben", "Zed"] } else { ["Zed", "Ben"] }
+    store_text(tab, text)
   }
 }
 
@@ -98,12 +93,12 @@ test "a design outlasts a reload, unless what's saved is impossible" {
   tab = open_tab("/#make")
   tab.press_in("Ada", "down")
   tab.reload()
-  expect ada(tab) == 670.0
+  expect top_of(tab, "Ada") == 670.0
 
-  text = tab.stored(:unsent, "extra-pupil") else panic("nothing was saved")
-  tab.store(:unsent, "extra-pupil", text.replace(`"split":5`, `"split":13`))
+  text = saved_text(tab) else panic("nothing was saved")
+  store_text(tab, text.replace(`"split":5`, `"split":13`))
   tab.reload()
-  expect ada(tab) == 660.0
+  expect top_of(tab, "Ada") == 660.0
 }
 
 test "Undo can't erase what another tab has done" {
@@ -112,7 +107,7 @@ test "Undo can't erase what another tab has done" {
   wait(1s)
   second.press_in("Ada", "down")
   wait(1s)
-  expect ada(first) == 680.0 and first.is_disabled("Undo")
+  expect top_of(first, "Ada") == 680.0 and first.is_disabled("Undo")
 }
 
 test "the workshop still works when nothing can be saved" {
@@ -120,11 +115,10 @@ test "the workshop still works when nothing can be saved" {
   tab.set_storage_full(true)
   tab.press_in("Ada", "down")
   tab.press("down")
-  expect ada(tab) == 680.0
+  expect top_of(tab, "Ada") == 680.0
 }
 
 const unsaved = "Your changes couldn't be saved on this device."
-const screens: List<Text> = ["The trick", "How it works", "Print", "Make your own"]
 
 test "every screen says that a change wasn't saved, with no Dismiss, until a save works" {
   set_time_limit(120s)
@@ -160,8 +154,7 @@ type Events = List<Event> where it.size <= 10
 
 // Ada's name and top in the design that a reload would open.
 fn saved_ada(tab: BrowserTab) -> (Text, F64) {
-  design =
-    tab.stored(:unsent, "extra-pupil").map(text => json.decode<Design>(text)) else sample_design
+  design = saved_text(tab).map(text => json.decode<Design>(text)) else sample_design
   (design.pupils[0].name, F64(design.pupils[0].top))
 }
 
@@ -176,7 +169,7 @@ test "whatever happens, the page says so if a reload would lose a change, and no
   tab.set_storage_full(starts_full)
   var is_full = starts_full, has_failed = false
   for index, event in events {
-    before = (first_name(tab), ada(tab))
+    before = (name_tags(tab)[0], top_of(tab, "Ada"))
     match event {
       :raise_ada => tab.press_in(css("#pupil-0"), "up")
       :rename_ada => tab.type("Name", "{index}")
@@ -192,12 +185,10 @@ test "whatever happens, the page says so if a reload would lose a change, and no
         wait(1m)
         tab.show()
       }
-      :save_elsewhere => if not is_full {
-        tab.store(:unsent, "extra-pupil", Save.good.stored(1000 + 10 * index))
-      }
+      :save_elsewhere => if not is_full { store_text(tab, Save.good.stored(1000 + 10 * index)) }
     }
 
-    shown = (first_name(tab), ada(tab))
+    shown = (name_tags(tab)[0], top_of(tab, "Ada"))
     if shown != before { has_failed = is_full }
     if shown != saved_ada(tab) { expect tab.is_visible(unsaved) }
     if not has_failed { expect not tab.is_visible(unsaved) }
@@ -220,8 +211,6 @@ test "the words about a failed save cover nothing, on any screen" {
   }
 }
 
-const unreadable = "Your saved design couldn't be read, so another is shown."
-
 type Save = absent | good | impossible | cut_short | empty
 
 // What's in storage for the sample with Ada moved to this top.
@@ -241,7 +230,7 @@ fn Save.stored(self, top: Int) -> Text? {
 test "every screen says that a design couldn't be read, until the maker changes the design" {
   set_time_limit(120s)
   tab = open_tab("/#make")
-  tab.store(:unsent, "extra-pupil", each(Save.impossible, Save.cut_short).stored(680))
+  store_text(tab, each(Save.impossible, Save.cut_short).stored(680))
   for screen in screens {
     tab.reload()
     tab.click(screen)
@@ -256,7 +245,7 @@ test "every screen says that a design couldn't be read, until the maker changes 
   tab.press_in("Ada", "down")
   expect not tab.is_visible(unreadable)
   tab.reload()
-  expect not tab.is_visible(unreadable) and ada(tab) == 670.0
+  expect not tab.is_visible(unreadable) and top_of(tab, "Ada") == 670.0
 }
 
 // The design that opens, by Ada's top, and whether it stands in for one that couldn't be read.
@@ -273,10 +262,10 @@ test "whatever this version and an earlier one saved, a design is never passed o
   latest = each(Save.all)
   tab = open_tab("/#make")
   for earlier in Save.all {
-    tab.store(:unsent, "extra-pupil", latest.stored(680))
-    tab.store(:local, "extra-pupil", earlier.stored(690))
+    store_text(tab, latest.stored(680))
+    store_text(tab, earlier.stored(690), area: :local)
     tab.reload()
-    expect (ada(tab), tab.is_visible(unreadable)) == what_opens(latest, earlier)
+    expect (top_of(tab, "Ada"), tab.is_visible(unreadable)) == what_opens(latest, earlier)
     tab.press_in("Ada", "up")
     expect not tab.is_visible(unreadable)
   }
@@ -284,19 +273,19 @@ test "whatever this version and an earlier one saved, a design is never passed o
 
 test "the notice goes at the first change even when nothing can be saved" {
   tab = open_tab("/#make")
-  tab.store(each(:unsent, :local), "extra-pupil", Save.cut_short.stored(680))
+  store_text(tab, Save.cut_short.stored(680), area: each(:unsent, :local))
   tab.reload()
   tab.set_storage_full(true)
   expect tab.is_visible(unreadable)
   tab.press_in("Ada", "down")
-  expect ada(tab) == 670.0 and not tab.is_visible(unreadable)
+  expect top_of(tab, "Ada") == 670.0 and not tab.is_visible(unreadable)
 }
 
 test "an open tab keeps its design when the saved one is spoiled, so the notice waits for a reload" {
   tab = open_tab("/#make")
   tab.press_in("Ada", "down")
-  tab.store(:unsent, "extra-pupil", Save.impossible.stored(680))
-  expect ada(tab) == 670.0 and not tab.is_visible(unreadable)
+  store_text(tab, Save.impossible.stored(680))
+  expect top_of(tab, "Ada") == 670.0 and not tab.is_visible(unreadable)
   tab.reload()
-  expect ada(tab) == 660.0 and tab.is_visible(unreadable)
+  expect top_of(tab, "Ada") == 660.0 and tab.is_visible(unreadable)
 }

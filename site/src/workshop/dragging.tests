@@ -1,30 +1,29 @@
 import test_tabs { BrowserTab, css, open_tab }
-import ../reading { drawn_top, numbers }
+import ../reading { numbers }
 import ./gestures {
   Grip, Point, along, centimeter, open_with_a_touch_screen, take_hold, take_hold_at,
 }
+import ./maker { height_of, id_of, top_of }
+import ./saves { saved_text }
 
 with test_tabs
-
-// How many millimeters of Ada are above the cut.
-fn ada(tab: BrowserTab) -> F64 { numbers(tab, "#pupil-0", "aria-valuenow")[0] }
 
 test "Escape or Ctrl+Z puts back a slide, and not the step before it" {
   tab = open_tab("/#make")
   tab.press_in("Ada", "down")
   hand = take_hold_at(tab, along(tab, "Above the cut", 0.7))
   hand.move_to(along(tab, "Above the cut", 0.3))
-  expect 300.0 < ada(tab) < 450.0
+  expect 30 < height_of(tab, "Ada") < 45
   tab.press(each("escape", "ctrl+z"))
   hand.move_to(along(tab, "Above the cut", 0.1))
   hand.let_go()
-  expect ada(tab) == 930.0
+  expect height_of(tab, "Ada") == 93
   if each(true, false) {
     tab.reload()
-    expect ada(tab) == 930.0
+    expect height_of(tab, "Ada") == 93
   } else {
     tab.click("Undo")
-    expect ada(tab) == 940.0 and tab.is_disabled("Undo")
+    expect height_of(tab, "Ada") == 94 and tab.is_disabled("Undo")
   }
 }
 
@@ -36,7 +35,7 @@ test "Ctrl+Z puts back a drag, and not the step before it" {
   tab.point_at("Ada", 10.0, 50.0)
   tab.press("ctrl+z")
   tab.pointer_up()
-  expect ada(tab) == 930.0
+  expect height_of(tab, "Ada") == 93
 }
 
 const sliders: List<Text> = [
@@ -49,7 +48,7 @@ fn state_of(tab: BrowserTab) -> (List<Text>, List<Text>, List<F64>, Text?) {
     tab.texts(css(".length")),
     sliders.map(slider => tab.value(slider)),
     numbers(tab, ".board-printed .piece-left svg", "viewBox"),
-    tab.stored(:unsent, "extra-pupil"),
+    saved_text(tab),
   )
 }
 
@@ -60,11 +59,11 @@ fn take_two_steps_and_undo_one(tab: BrowserTab) {
 }
 
 fn expect_the_same_steps(tab: BrowserTab) {
-  expect ada(tab) == 930.0
+  expect height_of(tab, "Ada") == 93
   tab.press("ctrl+shift+z")
-  expect ada(tab) == 920.0 and tab.is_disabled("Redo")
+  expect height_of(tab, "Ada") == 92 and tab.is_disabled("Redo")
   for _ in 0..2 { tab.press("ctrl+z") }
-  expect ada(tab) == 940.0 and tab.is_disabled("Undo")
+  expect height_of(tab, "Ada") == 94 and tab.is_disabled("Undo")
   tab.press("ctrl+shift+z")
 }
 
@@ -74,7 +73,7 @@ test "on any slider or handle, a move that's called off leaves the design, Undo 
   tab = open_tab("/#make")
   take_two_steps_and_undo_one(tab)
   before = state_of(tab)
-  for control in sliders + Grip.all.map(grip => grip.target_for(0)) {
+  for control in sliders + Grip.all.map(grip => grip.target_for(id_of("Ada"))) {
     hand = take_hold(tab, control)
     hand.move_diagonally(50.0)
     expect state_of(tab) != before
@@ -104,9 +103,9 @@ test "a slider that was called off keeps the focus, and its next slide is one st
   hand = take_hold(tab, "Above the cut")
   for pixels in [-20.0, -40.0] { hand.move_diagonally(pixels) }
   hand.let_go()
-  expect ada(tab) < 650.0
+  expect height_of(tab, "Ada") < 65
   tab.press("ctrl+z")
-  expect ada(tab) == 940.0 and tab.is_disabled("Undo")
+  expect height_of(tab, "Ada") == 94 and tab.is_disabled("Undo")
 }
 
 test "a finger's move is called off too, even if the focus has gone to a field" {
@@ -115,7 +114,7 @@ test "a finger's move is called off too, even if the focus has gone to a field" 
   before = state_of(tab)
   tab.finger_down("Above the cut", 100.0, 8.0)
   tab.finger_move("Above the cut", 40.0, 8.0)
-  expect ada(tab) < 930.0
+  expect height_of(tab, "Ada") < 93
   tab.press("escape")
   tab.finger_move("Above the cut", 20.0, 8.0)
   tab.finger_up()
@@ -125,7 +124,7 @@ test "a finger's move is called off too, even if the focus has gone to a field" 
   tab.finger_down("Ada", 20.0, 20.0)
   tab.finger_move("Ada", 20.0, 60.0)
   tab.focus("Name")
-  expect ada(tab) < 930.0 and tab.is_focused("Name")
+  expect height_of(tab, "Ada") < 93 and tab.is_focused("Name")
   tab.press("ctrl+z")
   tab.finger_up()
   tab.focus("Ada")
@@ -154,7 +153,7 @@ test "a slide is called off by an interrupted touch, or by leaving the workshop"
   before = state_of(tab)
   tab.finger_down("Above the cut", 100.0, 8.0)
   tab.finger_move("Above the cut", 40.0, 8.0)
-  expect ada(tab) < 930.0
+  expect height_of(tab, "Ada") < 93
   if each(true, false) {
     tab.cancel_touch()
   } else {
@@ -187,7 +186,7 @@ test "after a scroll, the pointer is where it was on Ada's head" {
 // How far down the window an edge of one of Ada's grips is. The long cut makes the other edge of a
 // half.
 fn edge_of(tab: BrowserTab, grip: Grip) -> F64 {
-  box = tab.bounding_box(grip.target_for(0))
+  box = tab.bounding_box(grip.target_for(id_of("Ada")))
   if grip == :lower_half { box.y + box.height } else { box.y }
 }
 
@@ -199,7 +198,7 @@ test "whatever is held stays under the pointer, as the page scrolls either way" 
   scroll(tab, 100.0)
   for grip in Grip.all.filter(it => it != :short_cut) {
     edge = edge_of(tab, grip)
-    hand = take_hold(tab, grip.target_for(0))
+    hand = take_hold(tab, grip.target_for(id_of("Ada")))
     for index, pixels in [8.0, -20.0, 12.0] {
       scroll(tab, pixels)
       hand.move_diagonally(F64(index))
@@ -218,7 +217,7 @@ test "a scroll takes a pupil no further than the picture has room for" {
   scroll(tab, 150.0)
   hand.move_diagonally(1.0)
   hand.let_go()
-  expect drawn_top(tab, ".board-printed", 0) == 1650.0
+  expect top_of(tab, "Ada") == 1650.0
 }
 
 // The press gives the focus to the Ada who is in the other picture.
@@ -231,7 +230,7 @@ test "a press in the swapped picture doesn't scroll to the printed one, or move 
   take_hold(tab, grip).move_diagonally(0.25)
   expect tab.bounding_box(grip) == before
   tab.pointer_up()
-  expect ada(tab) == 940.0 and tab.is_focused("Ada")
+  expect height_of(tab, "Ada") == 94 and tab.is_focused("Ada")
 }
 
 // Were the page to get shorter, it would scroll, and take the picture from under the pointer.

@@ -1,6 +1,7 @@
 import test_tabs { BrowserTab, css, open_tab }
-import ../reading { drawn_top, numbers }
+import ../reading { numbers }
 import ./gestures { along, take_hold_at }
+import ./maker { top_of }
 
 with test_tabs
 
@@ -35,7 +36,7 @@ test "widening a cut part spoils both of its joins, and widening another spoils 
 test "the slider sets a height, and the hint finds one that works" {
   tab = open_tab("/#make")
   tab.type("Above the cut", "900")
-  expect drawn_top(tab, ".board-printed", 4) == 700.0
+  expect top_of(tab, "Esme") == 700.0
   tab.click("Use the suggested height")
   expect tab.value("Above the cut") == "260" and tab.count(css(".report li")) == 0
 }
@@ -65,9 +66,9 @@ fn slide_through_the_middle(tab: BrowserTab, slider: Str, from: F64, to: F64) {
 test "a slide that ends where it began is kept too" {
   tab = raise_kit_to_the_ceiling()
   slide_through_the_middle(tab, "Above the cut", 1.0, 1.0)
-  expect drawn_top(tab, ".board-printed", 11) == 300.0
+  expect top_of(tab, "Kit") == 300.0
   tab.reload()
-  expect drawn_top(tab, ".board-printed", 11) == 300.0
+  expect top_of(tab, "Kit") == 300.0
 }
 
 test "wherever a slider is let go, what's drawn is what's kept" {
@@ -78,8 +79,8 @@ test "wherever a slider is let go, what's drawn is what's kept" {
   for (from, to) in [(1.0, 1.0), (1.0, 0.0), (0.0, 0.0), (0.0, 0.7), (0.7, 0.7)] {
     tab.focus("Kit")
     slide_through_the_middle(tab, slider, from, to)
-    drawn = (drawn_top(tab, ".board-printed", 11), numbers(tab, head, "points"))
+    drawn = (top_of(tab, "Kit"), numbers(tab, head, "points"))
     tab.reload()
-    expect (drawn_top(tab, ".board-printed", 11), numbers(tab, head, "points")) == drawn
+    expect (top_of(tab, "Kit"), numbers(tab, head, "points")) == drawn
   }
 }

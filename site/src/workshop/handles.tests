@@ -1,8 +1,11 @@
 // Pins, and the moves that they stop.
 import test_tabs { BrowserTab, css, open_tab, wait }
-import ../reading { drawn_top }
 import ./gestures { grips_of_a_pupil, take_hold }
-import ./maker { heights, nudge, pin, pinned, put, sample_heights, unpin }
+import ./maker {
+  finished, height_of, heights, id_of, name_tags, nudge, pin, pinned, put, sample_heights, top_of,
+  unpin,
+}
+import ./saves { saved_text, saved_with_no_eyes, store_text }
 
 with test_tabs
 
@@ -38,7 +41,7 @@ test "a pupil who is clear of the cut has one pin in the swapped picture" {
 test "drags, keys and the slider leave a pinned pupil where they are, and add no step" {
   tab = open_tab("/#make")
   pin(tab, "Ben")
-  for control in grips_of_a_pupil.map(grip => grip.target_for(1)) + ["Above the cut"] {
+  for control in grips_of_a_pupil.map(grip => grip.target_for(id_of("Ben"))) + ["Above the cut"] {
     take_hold(tab, control).move_diagonally(50.0)
     expect heights(tab) == sample_heights
     tab.pointer_up()
@@ -60,7 +63,7 @@ test "a pinned pupil keeps their place as the cuts move, and can be widened and 
   pin(tab, "Ben")
   nudge(tab, "The long cut", "down", times: 4)
   nudge(tab, "The short cut", "right")
-  expect drawn_top(tab, ".board-printed", 1) == 1550.0 and tab.value("Above the cut") == "90"
+  expect top_of(tab, "Ben") == 1550.0 and tab.value("Above the cut") == "90"
 
   tab.type("Width of head", "400")
   tab.click("Name and dress")
@@ -99,9 +102,9 @@ test "twelve pins show nowhere else, and go when the sample comes back" {
   set_time_limit(120s)
   tab = open_tab("/#make")
   before = all_but_the_workshop(tab)
-  names = tab.texts(css(".name-tag"))
+  names = name_tags(tab)
   for name in names { pin(tab, name) }
-  expect tab.is_visible("Finished! Every join fits.")
+  expect tab.is_visible(finished)
   expect all_but_the_workshop(tab) == before
 
   tab.click("Back to the sample")
@@ -112,13 +115,11 @@ test "twelve pins show nowhere else, and go when the sample comes back" {
   expect pinned(tab) == names
 }
 
-const saved_before_pins: Str = embed "no_eyes.json"
-
 test "a design that was saved before there were pins opens with none, and no notice" {
   tab = open_tab("/#make")
-  tab.store(each(:unsent, :local), "extra-pupil", saved_before_pins)
+  store_text(tab, saved_with_no_eyes, area: each(:unsent, :local))
   tab.reload()
-  expect heights(tab)[4] == 23 and pinned(tab) == [] and tab.count(css(".alert")) == 0
+  expect height_of(tab, "Esme") == 23 and pinned(tab) == [] and tab.count(css(".alert")) == 0
 }
 
 test "no button in the workshop moves a pinned pupil, or unpins them" {
@@ -127,7 +128,7 @@ test "no button in the workshop moves a pinned pupil, or unpins them" {
   put(tab, "Ada", 114)
   nudge(tab, "Ben", "up")
   for pupil in ["Ada", "Ben"] { pin(tab, pupil) }
-  text = tab.stored(:unsent, "extra-pupil") else panic("nothing was saved")
+  text = saved_text(tab) else panic("nothing was saved")
   tab.reload()
   buttons = tab.texts(css(".workshop button:enabled"))
   for label in [
@@ -143,7 +144,7 @@ test "no button in the workshop moves a pinned pupil, or unpins them" {
     tab.click(css(".workshop button", text: label))
     tab.reload()
     expect pinned(tab) == ["Ada", "Ben"] and heights(tab)[..2] == [114, 6]
-    tab.store(:unsent, "extra-pupil", text)
+    store_text(tab, text)
   }
 }
 

@@ -1,7 +1,8 @@
 // Who gets the keys and the sliders.
 import test_tabs { BrowserTab, css }
 import ./gestures { Grip, Pointer, drag, open_on_a_phone, take_hold }
-import ./maker { heights, layout, picked, sample_heights }
+import ./maker { height_of, heights, layout, name_tags, picked, sample_heights }
+import ./saves { store_text }
 
 with test_tabs
 
@@ -31,7 +32,7 @@ test "a letter that's typed during a finger's drag doesn't go in the name, or ke
   tab.tap("Name")
   finger = take_hold(tab, "Esme", using: :finger)
   finger.move(down: -25.0)
-  expect heights(tab)[4] > 70
+  expect height_of(tab, "Esme") > 70
   for key in ["e", "escape"] { tab.press(key) }
   finger.let_go()
   expect heights(tab) == sample_heights and picked(tab) == "Esme" and tab.is_disabled("Undo")
@@ -50,7 +51,7 @@ fn drag_and_press(
   tab.press(keys.0)
   hand.let_go()
   tab.press(keys.1)
-  (layout(tab), tab.texts(css(".name-tag")), picked(tab), tab.name_of(css(":focus")))
+  (layout(tab), name_tags(tab), picked(tab), tab.name_of(css(":focus")))
 }
 
 // Chromium takes a drag of 10 pixels each way for a tap too, and one of 30 for a drag alone.
@@ -67,7 +68,7 @@ test "from the start of a finger's drag, keys act as with the mouse, whatever wa
     ("Name and dress", 30.0, "escape", "right"),
   ] {
     [by_mouse, by_finger] = [Pointer.mouse, :finger].map(pointer => {
-      tab.store(:unsent, "extra-pupil", none)
+      store_text(tab, none)
       tab.reload()
       for control in ["Name and dress", tapped] { tab.tap(control) }
       tab.scroll_by(css("body"), 0.0, -2000.0)
@@ -100,7 +101,7 @@ fn pick_someone_else(tab: BrowserTab, way: Picking) {
 
 // The names of the pupils whom these steps move.
 fn moved_by(tab: BrowserTab, steps: fn()) -> List<Text> {
-  (before, names) = (heights(tab), tab.texts(css(".name-tag")))
+  (before, names) = (heights(tab), name_tags(tab))
   steps()
   after = heights(tab)
   List.filled_by(12, id => id).filter(id => before[id] != after[id]).map(id => copy names[id])

@@ -1,17 +1,12 @@
-import json
 import test_tabs { BrowserTab, css, open_tab }
 import ../reading { drawn_top, numbers }
-import ./maker { nudge, put }
+import ./maker { color_warning, finished, glasses_warning, nudge, put, warnings }
+import ./saves { saved_design, saved_text, saved_with_no_eyes, store_text }
 
 with test_tabs
 
-const finished = "Finished! Every join fits."
 const sample_notice = "Your design isn't finished, so this is the sample class."
-const color_warning = "A color changes at the cut, which may give the trick away."
 const no_eyes = "Esme on Lola. This child is missing the eyes. Raise Esme, or lower Lola."
-
-// The sample class with Esme at 23 cm, as an earlier version of the page saved it.
-const saved_with_no_eyes: Str = embed "no_eyes.json"
 
 test "a mismatch is found, ringed and hidden, and then the trick uses the new design" {
   tab = open_tab("/#make")
@@ -100,13 +95,9 @@ test "solving leaves a color that changes at the cut for the maker to match" {
     expect tab.is_checked(skin)
   }
 
-  expect tab.texts(css(".report .warning")) == [color_warning]
+  expect warnings(tab) == [color_warning]
   tab.click("Match the colors")
-  expect tab.texts(css(".report .warning")) == []
-}
-
-fn glasses_warning(name: Str) -> Text {
-  "The cut goes through {name}'s glasses. Another face would hide that."
+  expect warnings(tab) == []
 }
 
 fn give_glasses(tab: BrowserTab, pupil: Str) {
@@ -118,23 +109,23 @@ fn give_glasses(tab: BrowserTab, pupil: Str) {
 
 test "cut glasses are warned of in printed order, and only in a finished design" {
   tab = open_tab("/#make")
-  expect tab.texts(css(".report .warning")) == []
+  expect warnings(tab) == []
   give_glasses(tab, "Ivo")
 
   // A head's sides are straight from 14 cm to 29, so the widths go on matching.
   put(tab, "Ivo", 20)
-  expect tab.is_visible(finished) and tab.texts(css(".report .warning")) == []
+  expect tab.is_visible(finished) and warnings(tab) == []
 
   put(tab, "Ivo", 21)
-  expect tab.is_visible(finished) and tab.texts(css(".report .warning")) == [glasses_warning("Ivo")]
+  expect tab.is_visible(finished) and warnings(tab) == [glasses_warning("Ivo")]
 
   // Ivo comes before Esme in the chain.
   give_glasses(tab, "Esme")
   expect tab.is_visible(finished)
-  expect tab.texts(css(".report .warning")) == [glasses_warning("Esme"), glasses_warning("Ivo")]
+  expect warnings(tab) == [glasses_warning("Esme"), glasses_warning("Ivo")]
 
   put(tab, "Ada", 20)
-  expect tab.texts(css(".report .warning")) == []
+  expect warnings(tab) == []
 }
 
 test "solving for another short cut keeps all sixty colors, and warns of Gus's glasses" {
@@ -142,10 +133,9 @@ test "solving for another short cut keeps all sixty colors, and warns of Gus's g
   nudge(tab, "The short cut", "left")
   tab.click("Solve it for me")
   expect tab.is_visible(finished)
-  expect tab.texts(css(".report .warning")) == [color_warning, glasses_warning("Gus")]
+  expect warnings(tab) == [color_warning, glasses_warning("Gus")]
 
-  text = tab.stored(:unsent, "extra-pupil") else panic("nothing was saved")
-  expect json.decode<Design>(text).pupils.map(it => it.look.crayons) == [
+  expect saved_design(tab).pupils.map(it => it.look.crayons) == [
     [0, 4, 2, 0, 1], [1, 0, 3, 2, 2], [3, 0, 4, 4, 0], [0, 3, 0, 0, 4],
     [1, 2, 5, 3, 1], [4, 1, 4, 2, 0], [0, 5, 4, 1, 2], [0, 1, 1, 0, 3],
     [1, 2, 0, 1, 4], [2, 3, 4, 5, 1], [3, 0, 3, 0, 0], [1, 2, 2, 4, 5],
@@ -222,7 +212,7 @@ test "a pupil can't hand on the whole of their eyes" {
 test "a design that was saved with a child who has no eyes opens unchanged, as a draft" {
   saved = saved_with_no_eyes.replace("\n", "")
   tab = open_tab("/#make")
-  tab.store(:local, "extra-pupil", saved)
+  store_text(tab, saved, area: :local)
   tab.reload()
   expect tab.is_visible("Not finished: 12 of 13 joins fit.")
   expect tab.texts(css(".report li")) == [no_eyes]
@@ -230,9 +220,9 @@ test "a design that was saved with a child who has no eyes opens unchanged, as a
 
   // Undoing a change makes the page write out all that it had opened.
   put(tab, "Esme", 24)
-  expect tab.stored(:unsent, "extra-pupil") is some(changed) and changed != saved
+  expect saved_text(tab) is some(changed) and changed != saved
   tab.click("Undo")
-  expect tab.stored(:unsent, "extra-pupil") == saved
+  expect saved_text(tab) == saved
 
   // What the earlier version saved doesn't come back over a later change.
   tab.click("Redo")

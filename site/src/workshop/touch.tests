@@ -2,13 +2,14 @@
 import random
 import test_tabs { BrowserTab, css }
 import ./gestures { Grip, drag, open_on_a_phone, take_hold }
-import ./maker { heights, layout, picked, sample_heights }
+import ./maker { finished, height_of, heights, layout, picked, sample_heights }
+import ./saves { saved_text }
 
 with test_tabs
 
 fn expect_the_sample(tab: BrowserTab) {
-  expect heights(tab) == sample_heights and tab.is_visible("Finished! Every join fits.")
-  expect tab.is_disabled("Undo") and tab.stored(:unsent, "extra-pupil") is none
+  expect heights(tab) == sample_heights and tab.is_visible(finished)
+  expect tab.is_disabled("Undo") and saved_text(tab) is none
 }
 
 test "a tap that slips picks Ben, and moves neither him nor the scissors" {
@@ -23,14 +24,14 @@ test "a tap that slips picks Ben, and moves neither him nor the scissors" {
 test "a finger's drag is measured from where it came down, even once it's back near there" {
   tab = open_on_a_phone()
   drag(tab, "Cleo", down: -10.0, using: :finger)
-  expect heights(tab)[2] == 80
+  expect height_of(tab, "Cleo") == 80
   tab.click("Undo")
-  expect heights(tab)[2] == 60 and tab.is_disabled("Undo")
+  expect height_of(tab, "Cleo") == 60 and tab.is_disabled("Undo")
 
   finger = take_hold(tab, "Cleo", using: :finger)
   for pixels in [-10.0, -2.0] { finger.move(down: pixels) }
   finger.let_go()
-  expect heights(tab)[2] == 64
+  expect height_of(tab, "Cleo") == 64
 }
 
 test "the mouse drags from its first pixel" {
@@ -39,7 +40,7 @@ test "the mouse drags from its first pixel" {
   tab.pointer_down()
   tab.point_at("Cleo", 10.0, 28.0)
   tab.pointer_up()
-  expect heights(tab)[2] == 64
+  expect height_of(tab, "Cleo") == 64
 }
 
 // Each point of the path is so many pixels right of where the finger comes down, and so many below.
@@ -97,7 +98,7 @@ test "a pinch on Cleo and Ivo moves neither, even if it began as a drag of Cleo"
   cleo = take_hold(tab, "Cleo", using: :finger)
   if each(false, true) {
     cleo.move(down: -10.0)
-    expect heights(tab)[2] == 80
+    expect height_of(tab, "Cleo") == 80
   }
 
   ivo = take_hold(tab, "Ivo", using: :second_finger)

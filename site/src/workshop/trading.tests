@@ -1,17 +1,16 @@
 import test_tabs { BrowserTab, css, open_tab, wait }
 import ./gestures { take_hold }
-import ./maker { heights, picked, pin, pinned, put, sample_heights, unpin, walk_to }
+import ./maker {
+  color_warning, finished, glasses_warning, hat_warning, heights, listed_moves, name_tags, picked,
+  pin, pinned, put, sample_heights, sample_names, unpin, walk_to, warnings,
+}
 
 with test_tabs
 
-const finished = "Finished! Every join fits."
 const partners = "Trade places with"
-const color_warning = "A color changes at the cut, which may give the trick away."
-const sample_names = "Ada Ben Cleo Dev Esme Finn Gus Hana Ivo Juno Kit Lola"
 const kit_for_ben = "Ada Kit Cleo Dev Esme Finn Gus Hana Ivo Juno Ben Lola"
 
-fn names(tab: BrowserTab) -> Text { tab.texts(css(".name-tag")).join(" ") }
-fn warnings(tab: BrowserTab) -> List<Text> { tab.texts(css(".report .warning")) }
+fn names(tab: BrowserTab) -> Text { name_tags(tab).join(" ") }
 fn bad_joins(tab: BrowserTab) -> List<Text> { tab.texts(css(".report li b")) }
 fn is_the_sample(tab: BrowserTab) -> Bool { tab.is_disabled("Back to the sample") }
 
@@ -112,13 +111,12 @@ test "a trade can put glasses or a hat at the cut" {
   tab = open_tab("/#make")
   trade(tab, "Gus", "5. Esme")
   expect tab.is_visible(finished) and tab.attribute("Gus", "aria-valuenow") == "260"
-  expect warnings(tab).has("The cut goes through Gus's glasses. Another face would hide that.")
+  expect warnings(tab).has(glasses_warning("Gus"))
 
   tab.click("Undo")
   trade(tab, "Finn", "2. Ben")
   expect tab.is_visible(finished) and tab.attribute("Finn", "aria-valuenow") == "50"
-  expect warnings(tab)
-    .has("A bobble hat turns into hair at the cut. Another hairdo would hide that.")
+  expect warnings(tab).has(hat_warning)
 }
 
 test "bad joins stay with the place, and a trade clears the list of moves" {
@@ -132,9 +130,9 @@ test "bad joins stay with the place, and a trade clears the list of moves" {
   expect bad_joins(tab) == ["Finn on Lola.", "Lola on Hana."]
 
   tab.click("Finish from here")
-  expect tab.texts(css(".moves")) == ["Lowered Lola 18 cm."]
+  expect listed_moves(tab) == ["Lowered Lola 18 cm."]
   trade(tab, "Ben", "3. Cleo")
-  expect tab.texts(css(".moves")) == []
+  expect listed_moves(tab) == []
 }
 
 fn widths(tab: BrowserTab, pupil: Str) -> List<Text> {
@@ -173,7 +171,7 @@ test "with only a keyboard, a pupil with no name trades, and is called after the
   expect heights(tab) == sample_heights and tab.is_focused("Trade")
 
   tab.press("ctrl+z")
-  expect names(tab) == sample_names.replace("Esme", "Pupil 5") and picked(tab) == "Ben"
+  expect names(tab) == sample_names.join(" ").replace("Esme", "Pupil 5") and picked(tab) == "Ben"
 }
 
 fn notice(tab: BrowserTab) -> Text { tab.texts(css(".trading p")).join("") }

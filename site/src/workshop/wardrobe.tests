@@ -1,4 +1,5 @@
 import test_tabs { BrowserTab, css, open_tab }
+import ./maker { color_warning, finished, hat_warning, name_tags, warnings }
 
 with test_tabs
 
@@ -15,7 +16,7 @@ test "a name belongs to one pupil, and a blank one gets a number" {
   tab.focus(css("#pupil-0"))
   expect tab.value("Name") == "Ada"
   tab.type("Name", " ")
-  expect tab.texts(css(".name-tag"))[..4] == ["Pupil 1", "Ben", "Zoë", "Dev"]
+  expect name_tags(tab)[..4] == ["Pupil 1", "Ben", "Zoë", "Dev"]
 }
 
 test "the class's name goes on the slate" {
@@ -33,18 +34,17 @@ test "a new outfit is drawn, and leaves the design finished" {
   tab.type("Pattern", "Spots")
   expect tab.count(lenses) == 2
   expect tab.value("Hairdo") == "crown" and tab.value("Pattern") == "spots"
-  expect tab.is_visible("Finished! Every join fits.")
+  expect tab.is_visible(finished)
 }
 
 test "a color that changes at the cut is pointed out, and can be matched" {
   tab = dress_cleo()
-  warning = "A color changes at the cut, which may give the trick away."
   tab.click("Shoes: teal")
-  expect not tab.is_visible(warning)
+  expect not tab.is_visible(color_warning)
   tab.click("Sweater: red")
-  expect tab.is_visible(warning)
+  expect tab.is_visible(color_warning)
   tab.click("Match the colors")
-  expect tab.is_checked("Sweater: red") and not tab.is_visible(warning)
+  expect tab.is_checked("Sweater: red") and not tab.is_visible(color_warning)
 
   // Gus comes before Cleo in the chain, and Finn comes two after.
   for id in [6, 5] {
@@ -54,10 +54,9 @@ test "a color that changes at the cut is pointed out, and can be matched" {
 }
 
 test "a bobble hat that meets hair at the cut is pointed out" {
-  warning = "A bobble hat turns into hair at the cut. Another hairdo would hide that."
   tab = dress_cleo()
   tab.type("Hairdo", "Bobble hat")
-  expect not tab.is_visible(warning)
+  expect not tab.is_visible(hat_warning)
 
   // The top 5 cm of Ben land on Ivo, who is cut at 14 cm.
   for (id, hairdo, is_warned) in [
@@ -65,14 +64,14 @@ test "a bobble hat that meets hair at the cut is pointed out" {
   ] {
     tab.focus(css("#pupil-{id}"))
     tab.type("Hairdo", hairdo)
-    expect tab.is_visible(warning) == is_warned and tab.is_visible("Finished! Every join fits.")
+    expect tab.is_visible(hat_warning) == is_warned and tab.is_visible(finished)
   }
 
   // At 19 cm, the cut is under Ivo's brim.
   tab.press_in(css("#pupil-8"), "shift+up")
-  expect not tab.is_visible(warning) and tab.is_visible("Finished! Every join fits.")
+  expect not tab.is_visible(hat_warning) and tab.is_visible(finished)
   tab.press("down")
-  expect tab.is_visible(warning)
+  expect tab.is_visible(hat_warning)
 }
 
 test "hair that's hidden under two hats doesn't change color at the cut" {
@@ -83,8 +82,7 @@ test "hair that's hidden under two hats doesn't change color at the cut" {
   }
 
   tab.click("Hair: pink")
-  expect tab.texts(css(".report .warning")) == []
+  expect warnings(tab) == []
   tab.type("Hairdo", "Bun")
-  expect tab.texts(css(".report .warning"))
-    == ["A bobble hat turns into hair at the cut. Another hairdo would hide that."]
+  expect warnings(tab) == [hat_warning]
 }

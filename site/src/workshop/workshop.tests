@@ -1,18 +1,17 @@
 // Finishing a design round its pins, and where the panels go.
-import json
 import test_tabs { BrowserTab, css, open_tab, wait }
-import ../rules/design { Design }
 import ./gestures { take_hold }
-import ./maker { heights, nudge, pin, pinned, put, sample_heights, unpin, walk_to }
+import ./maker {
+  finished, height_of, heights, listed_moves, nudge, pin, pinned, put, sample_heights, unpin,
+  walk_to,
+}
+import ./saves { saved_design }
 
 with test_tabs
 
-const finished = "Finished! Every join fits."
 const helpers: List<Text> = ["Finish from here", "Solve it for me", "Use the suggested height"]
 
 fn clash(tab: BrowserTab) -> List<Text> { tab.texts(css(".report .alert:has(+ ul)")) }
-
-fn moves(tab: BrowserTab) -> List<Text> { tab.texts(css(".moves")) }
 
 fn put_and_pin(tab: BrowserTab, pupil: Str, centimeters: Int) {
   put(tab, pupil, centimeters)
@@ -44,7 +43,7 @@ test "moving the long cut can spoil a pin, and mend it" {
   nudge(tab, "The long cut", "up")
   expect clash(tab) == []
   tab.click("Finish from here")
-  expect moves(tab)
+  expect listed_moves(tab)
     == ["Lowered Ada 1 cm. Lowered Esme 3 cm. Lowered Finn 2 cm. Lowered Lola 2 cm."]
 }
 
@@ -56,9 +55,7 @@ fn sample_but(changes: [(Int, Int)]) -> List<Int> {
 }
 
 fn saved_colors(tab: BrowserTab) -> List<Int> {
-  text = tab.stored(:unsent, "extra-pupil") else panic("nothing was saved")
-  design = json.decode<Design>(text) catch _ { panic("it can't be read") }
-  design.pupils.flat_map(pupil => pupil.look.crayons.map(crayon => Int(crayon)))
+  saved_design(tab).pupils.flat_map(pupil => pupil.look.crayons.map(crayon => Int(crayon)))
 }
 
 test "both buttons fit the others round a pin, and the suggested height is a part of solving" {
@@ -72,7 +69,8 @@ test "both buttons fit the others round a pin, and the suggested height is a par
 
   tab.click("Undo")
   tab.click("Finish from here")
-  expect moves(tab) == ["Raised Dev 6 cm. Raised Finn 12 cm. Raised Hana 13 cm. Raised Juno 8 cm."]
+  expect listed_moves(tab)
+    == ["Raised Dev 6 cm. Raised Finn 12 cm. Raised Hana 13 cm. Raised Juno 8 cm."]
   expect heights(tab) == sample_but([(0, 114), (2, 63), (3, 120), (5, 96), (7, 117), (9, 80)])
   expect tab.is_visible(finished) and pinned(tab) == ["Ada"] and saved_colors(tab) == colors
 
@@ -88,13 +86,13 @@ test "finishing moves as little as it can, says who moved, and is one step" {
   put(tab, "Cleo", 63)
   tab.click("Finish from here")
   expect tab.is_visible(finished) and heights(tab) == sample_but([(0, 96), (2, 63)])
-  expect moves(tab) == ["Lowered Ada 18 cm."]
+  expect listed_moves(tab) == ["Lowered Ada 18 cm."]
   expect tab.is_disabled("Finish from here") and tab.is_disabled("Solve it for me")
 
   tab.click("Undo")
-  expect heights(tab) == sample_but([(0, 114), (2, 63)]) and moves(tab) == []
+  expect heights(tab) == sample_but([(0, 114), (2, 63)]) and listed_moves(tab) == []
   tab.click("Solve it for me")
-  expect heights(tab) == sample_heights and moves(tab) == []
+  expect heights(tab) == sample_heights and listed_moves(tab) == []
 }
 
 test "a thin face costs 5 cm" {
@@ -135,14 +133,16 @@ test "a move counts from where the pupil stands, even if that's clear of the cut
   nudge(tab, "Kit", "shift+up", times: 5)
   nudge(tab, "Ben", "shift+down", times: 3)
   tab.click("Finish from here")
-  expect moves(tab) == ["Raised Ben 8 cm. Lowered Kit 18 cm."]
+  expect listed_moves(tab) == ["Raised Ben 8 cm. Lowered Kit 18 cm."]
 }
 
 test "if only widths are wrong, finishing matches them and lists nobody" {
   tab = open_tab("/#make")
   nudge(tab, "Ben", "up")
   tab.click("Finish from here")
-  expect tab.is_visible(finished) and heights(tab) == sample_but([(1, 6)]) and moves(tab) == []
+  expect tab.is_visible(finished)
+    and heights(tab) == sample_but([(1, 6)])
+    and listed_moves(tab) == []
 }
 
 const lowered_ada: List<Text> = ["Lowered Ada 18 cm."]
@@ -151,7 +151,7 @@ fn finish_by_lowering_ada() -> BrowserTab {
   tab = open_tab("/#make")
   put(tab, "Ada", 114)
   tab.click("Finish from here")
-  expect moves(tab) == lowered_ada
+  expect listed_moves(tab) == lowered_ada
   tab
 }
 
@@ -161,13 +161,13 @@ test "the list of moves outlasts whatever leaves the design alone" {
   tab.click("Print")
   tab.click("Make your own")
   wait(1s)
-  expect moves(tab) == lowered_ada
+  expect listed_moves(tab) == lowered_ada
 
   take_hold(tab, "Ben").move_diagonally(20.0)
-  expect moves(tab) == []
+  expect listed_moves(tab) == []
   tab.press("escape")
   tab.pointer_up()
-  expect moves(tab) == lowered_ada
+  expect listed_moves(tab) == lowered_ada
 }
 
 type Change = move_and_back | undo_and_redo | pinning | another_tab
@@ -184,7 +184,7 @@ test "the list of moves goes for good at any change" {
     }
   }
 
-  expect moves(tab) == []
+  expect listed_moves(tab) == []
 }
 
 test "a spoiled pin is named while the cut is still held" {
@@ -201,9 +201,9 @@ test "Ctrl+Z undoes a finish, though its button is then disabled" {
   put(tab, "Ada", 114)
   take_hold(tab, "Finish from here").let_go()
   wait(1s)
-  expect heights(tab)[0] == 96
+  expect height_of(tab, "Ada") == 96
   tab.press("ctrl+z")
-  expect heights(tab)[0] == 114
+  expect height_of(tab, "Ada") == 114
 }
 
 test "where the panels are stacked, the pupil's is straight under the pictures, and Tab gets there first" {
