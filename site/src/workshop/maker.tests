@@ -52,6 +52,11 @@ pub fn picked(tab: BrowserTab) -> Text { tab.texts(css(".inspector h2")).join(""
 pub fn pin(tab: BrowserTab, pupil: Str) { set_pin(tab, pupil, true) }
 pub fn unpin(tab: BrowserTab, pupil: Str) { set_pin(tab, pupil, false) }
 
+pub fn put_and_pin(tab: BrowserTab, pupil: Str, centimeters: Int) {
+  put(tab, pupil, centimeters)
+  pin(tab, pupil)
+}
+
 fn set_pin(tab: BrowserTab, pupil: Str, is_pinned: Bool) {
   tab.focus(pupil)
   expect tab.is_checked("Pin this height") != is_pinned

@@ -1,9 +1,9 @@
-// Pins, and the moves that they stop.
+// Pins, the moves that they stop, and what's said when they can't work.
 import test_tabs { BrowserTab, css, open_tab, wait }
 import ./gestures { grips_of_a_pupil, take_hold }
 import ./maker {
-  finished, height_of, heights, id_of, name_tags, nudge, pin, pinned, put, sample_heights, top_of,
-  unpin,
+  finished, height_of, heights, id_of, listed_moves, name_tags, nudge, pin, pinned, put,
+  put_and_pin, sample_heights, top_of, unpin,
 }
 import ./saves { saved_text, saved_with_no_eyes, store_text }
 
@@ -172,4 +172,50 @@ test "a pin from another tab stops a drag in this one" {
   wait(1s)
   expect pinned(first) == ["Ada"] and heights(first) == sample_heights
   expect heights(second) == sample_heights
+}
+
+const finishing_buttons: List<Text> = [
+  "Finish from here",
+  "Solve it for me",
+  "Use the suggested height",
+]
+
+fn clash(tab: BrowserTab) -> List<Text> { tab.texts(css(".report .alert:has(+ ul)")) }
+
+test "pins that can't work are named above the bad joins, and nothing offers to finish" {
+  tab = open_tab("/#make")
+  put_and_pin(tab, "Ivo", 6)
+  tab.focus("Ada")
+  expect clash(tab) == [] and finishing_buttons.all(button => not tab.is_disabled(button))
+
+  put_and_pin(tab, "Lola", 52)
+  tab.focus("Ada")
+  expect clash(tab) == ["Ivo and Lola can't both stay pinned there."]
+  expect finishing_buttons.all(button => tab.is_disabled(button))
+
+  put_and_pin(tab, "Kit", 121)
+  expect clash(tab) == ["Kit can't stay pinned there."] and pinned(tab) == ["Ivo", "Kit", "Lola"]
+  for pupil in ["Kit", "Lola"] { unpin(tab, pupil) }
+  expect clash(tab) == [] and finishing_buttons.all(button => not tab.is_disabled(button))
+}
+
+test "moving the long cut can spoil a pin, and mend it" {
+  tab = open_tab("/#make")
+  pin(tab, "Ben")
+  nudge(tab, "The long cut", "down", times: 4)
+  expect tab.value("Above the cut") == "90" and clash(tab) == ["Ben can't stay pinned there."]
+  nudge(tab, "The long cut", "up")
+  expect clash(tab) == []
+  tab.click("Finish from here")
+  expect listed_moves(tab)
+    == ["Lowered Ada 1 cm. Lowered Esme 3 cm. Lowered Finn 2 cm. Lowered Lola 2 cm."]
+}
+
+test "a spoiled pin is named while the cut is still held" {
+  tab = open_tab("/#make")
+  pin(tab, "Ben")
+  take_hold(tab, "The long cut").move_diagonally(8.0)
+  expect clash(tab) == ["Ben can't stay pinned there."]
+  tab.press("escape")
+  expect tab.count(css(".report .alert")) == 0 and tab.is_visible(finished)
 }
