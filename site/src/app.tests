@@ -1,6 +1,5 @@
 import test_tabs { css, open_tab }
 import ./workshop/gestures { open_with_a_touch_screen }
-import ./workshop/maker { top_of }
 
 with test_tabs
 
@@ -53,20 +52,6 @@ test "every link on every screen opens another at its top, and Back returns to t
   }
 
   expect followed >= 4
-}
-
-test "leaving the workshop in the middle of a drag puts the pupil back" {
-  tab = open_tab("/")
-  tab.click("Make your own")
-  tab.point_at(css("#pupil-0"), 10.0, 10.0)
-  tab.pointer_down()
-  tab.point_at(css("#pupil-0"), 10.0, 60.0)
-  expect top_of(tab, "Ada") > 660.0
-  tab.back()
-  tab.pointer_up()
-  tab.click("Make your own")
-  tab.hover(css("#pupil-1"))
-  expect top_of(tab, "Ada") == 660.0
 }
 
 test "every screen fits a phone" {

@@ -80,6 +80,11 @@ pub fn top_of(tab: BrowserTab, pupil: Str) -> F64 {
   drawn_top(tab, ".board-printed", column_of(id_of(pupil)))
 }
 
+// The same in both pictures, printed and then swapped.
+pub fn both_tops_of(tab: BrowserTab, pupil: Str) -> List<F64> {
+  [top_of(tab, pupil), drawn_top(tab, ".board-swapped", column_of(id_of(pupil)))]
+}
+
 pub fn name_tags(tab: BrowserTab) -> List<Text> { tab.texts(css(".name-tag")) }
 pub fn warnings(tab: BrowserTab) -> List<Text> { tab.texts(css(".report .warning")) }
 pub fn listed_moves(tab: BrowserTab) -> List<Text> { tab.texts(css(".moves")) }

@@ -1,10 +1,67 @@
 // Who gets the keys and the sliders.
-import test_tabs { BrowserTab, css }
-import ./gestures { Grip, Pointer, drag, open_on_a_phone, take_hold }
-import ./maker { height_of, heights, layout, name_tags, picked, sample_heights }
+import test_tabs { BrowserTab, css, open_tab }
+import ../rules/design { column_of }
+import ./gestures { Grip, Pointer, centimeter, drag, grips_of_a_pupil, open_on_a_phone, take_hold }
+import ./maker {
+  both_tops_of, height_of, heights, layout, name_tags, picked, sample_heights, sample_names, top_of,
+  walk_to,
+}
 import ./saves { store_text }
 
 with test_tabs
+
+test "Tab leads from Cleo to Cleo's tools" {
+  tab = open_tab("/#make")
+  tab.focus("Cleo")
+  walk_to(tab, "Fit the joins", "tab")
+  expect picked(tab) == "Cleo"
+}
+
+test "with only a keyboard, any pupil can be picked, widened, named and come back to" {
+  set_time_limit(120s)
+  id = each(0..12)
+  pupil = css("#pupil-{id}")
+  tab = open_tab("/#make")
+  walk_to(tab, "The short cut", "tab")
+  tab.press("tab")
+  for _ in 0..12 { tab.press("left") }
+  walk_to(tab, pupil, "right")
+  expect tab.is_disabled("Undo")
+
+  head = css(".board-printed .piece-base [data-column='{column_of(id)}'] [data-part='head']")
+  before = tab.attribute(head, "points")
+  walk_to(tab, "Width of head", "tab")
+  tab.type("Width of head", "400")
+  expect tab.attribute(head, "points") != before
+
+  walk_to(tab, "Fit the joins", "shift+tab")
+  tab.press("right")
+  walk_to(tab, "Name", "tab")
+  tab.type("Name", "Zed")
+  walk_to(tab, pupil, "shift+tab")
+  expect tab.texts(pupil) == ["Zed"] and picked(tab) == "Zed"
+}
+
+test "the arrow keys move Cleo once she's been clicked in the swapped picture" {
+  tab = open_tab("/#make")
+  tab.click(css("[data-lower='2']"))
+  tab.press("down")
+  expect both_tops_of(tab, "Cleo") == [1010.0, 1010.0]
+}
+
+// Each turn raises a pupil 4 cm, so Kit has no lower half left after his second.
+test "the arrow keys carry on from a drag, whichever part of a pupil was dragged" {
+  set_time_limit(120s)
+  tab = open_tab("/#make")
+  for grip in grips_of_a_pupil {
+    for id, pupil in sample_names {
+      top = top_of(tab, pupil)
+      drag(tab, grip.target_for(id), down: -5.0 * centimeter(tab))
+      tab.press("down")
+      expect both_tops_of(tab, pupil) == [top - 40.0, top - 40.0]
+    }
+  }
+}
 
 // A browser gives the focus again to whatever had it.
 fn go_to_another_tab_and_back(tab: BrowserTab) {
