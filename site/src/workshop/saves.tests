@@ -2,6 +2,7 @@
 import json
 import test_tabs { BrowserTab, TabStorageArea }
 import ../rules/design { Design }
+import ./draft { sample_design }
 
 // This isn't taken from draft.stet, so that tests fail if the page ever looks under another key.
 const storage_key = "extra-pupil"
@@ -20,4 +21,11 @@ pub fn saved_design(tab: BrowserTab) -> Design {
 // The page hears this as another tab's save. Earlier versions of it saved in the :local area.
 pub fn store_text(tab: BrowserTab, text: Str?, area: TabStorageArea = :unsent) {
   tab.store(area, storage_key, text)
+}
+
+// What the page would save for the sample with Ada moved to this top.
+pub fn sample_with_ada_at(top: Int) -> Text {
+  var design = sample_design
+  design.move_pupil(0, top)
+  json.encode(design)
 }

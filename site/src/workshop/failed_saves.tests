@@ -1,0 +1,110 @@
+// What the page does when the browser won't save.
+import json
+import test_tabs { BrowserTab, css, open_tab, wait }
+import ../rules/design { Design }
+import ./draft { sample_design }
+import ./maker { heights, name_tags, screens, top_of }
+import ./saves { sample_with_ada_at, saved_text, store_text }
+
+with test_tabs
+
+const unsaved = "Your changes couldn't be saved on this device."
+
+test "the workshop still works when nothing can be saved" {
+  tab = open_tab("/#make")
+  tab.set_storage_full(true)
+  tab.press_in("Ada", "down")
+  tab.press("down")
+  expect top_of(tab, "Ada") == 680.0
+}
+
+test "every screen says that a change wasn't saved, with no Dismiss, until a save works" {
+  set_time_limit(120s)
+  tab = open_tab("/#make")
+  tab.set_storage_full(true)
+  for pupil in ["Ada", "Cleo"] {
+    tab.press_in(pupil, "up")
+    for screen in screens {
+      tab.click(screen)
+      expect tab.is_visible(unsaved) and not tab.is_visible("Dismiss")
+    }
+  }
+
+  tab.set_storage_full(false)
+  tab.press_in("Ada", "up")
+  expect not tab.is_visible(unsaved)
+  tab.reload()
+  expect heights(tab)[..3] == [96, 5, 61]
+}
+
+type Event =
+  | raise_ada
+  | rename_ada
+  | line_up
+  | undo
+  | redo
+  | fill_storage
+  | free_storage
+  | leave_for_a_while
+  | save_elsewhere
+
+type Events = List<Event> where it.size <= 10
+
+// Ada's name and top in the design that a reload would open.
+fn saved_ada(tab: BrowserTab) -> (Text, F64) {
+  design = saved_text(tab).map(text => json.decode<Design>(text)) else sample_design
+  (design.pupils[0].name, F64(design.pupils[0].top))
+}
+
+test "whatever happens, the page says so if a reload would lose a change, and not once it's saved" (
+  starts_full: Bool,
+  events: Events,
+) {
+  set_time_limit(120s)
+  tab = open_tab("/#make")
+  tab.focus("Ada")
+  tab.click("Name and dress")
+  tab.set_storage_full(starts_full)
+  var is_full = starts_full, has_failed = false
+  for index, event in events {
+    before = (name_tags(tab)[0], top_of(tab, "Ada"))
+    match event {
+      :raise_ada => tab.press_in(css("#pupil-0"), "up")
+      :rename_ada => tab.type("Name", "{index}")
+      :line_up => tab.click("Start from a row")
+      :undo => if tab.is_enabled("Undo") { tab.click("Undo") }
+      :redo => if tab.is_enabled("Redo") { tab.click("Redo") }
+      :fill_storage | :free_storage => {
+        is_full = event == :fill_storage
+        tab.set_storage_full(is_full)
+      }
+      :leave_for_a_while => {
+        tab.hide()
+        wait(1m)
+        tab.show()
+      }
+      :save_elsewhere => if not is_full { store_text(tab, sample_with_ada_at(1000 + 10 * index)) }
+    }
+
+    shown = (name_tags(tab)[0], top_of(tab, "Ada"))
+    if shown != before { has_failed = is_full }
+    if shown != saved_ada(tab) { expect tab.is_visible(unsaved) }
+    if not has_failed { expect not tab.is_visible(unsaved) }
+    expect not tab.is_visible("Dismiss")
+  }
+}
+
+test "the words about a failed save cover nothing, on any screen" {
+  set_time_limit(120s)
+  (width, height) = each((390, 664), (1280, 800))
+  tab = open_tab("/#make")
+  tab.resize(width, height)
+  tab.set_storage_full(true)
+  tab.press_in("Ada", "up")
+  for screen in screens {
+    tab.click(screen)
+    words = tab.bounding_box(css("[role='alert']", showing: unsaved))
+    others = tab.bounding_boxes(css(".masthead, .mat, .card, .alert.warning, button, a"))
+    expect not others.any(box => box.overlaps(words))
+  }
+}
