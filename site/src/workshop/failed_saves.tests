@@ -1,5 +1,6 @@
 // What the page does when the browser won't save.
 import json
+import random
 import test_tabs { BrowserTab, css, open_tab, wait }
 import ../rules/design { Design }
 import ./draft { sample_design }
@@ -48,7 +49,14 @@ type Event =
   | leave_for_a_while
   | save_elsewhere
 
-type Events = List<Event> where it.size <= 10
+// Thirty events. Every kind comes first for some seed, and the rest are drawn at random.
+fn events_for(seed: Int) -> List<Event> {
+  var dice = random.new(u64(seed)), events: List<Event> = [Event.all[seed % Event.all.size]]
+  while events.size < 30 { events.push(Event.all[dice.below(Event.all.size)]) }
+  events
+}
+
+fn shown_ada(tab: BrowserTab) -> (Text, F64) { (name_tags(tab)[0], top_of(tab, "Ada")) }
 
 // Ada's name and top in the design that a reload would open.
 fn saved_ada(tab: BrowserTab) -> (Text, F64) {
@@ -56,18 +64,19 @@ fn saved_ada(tab: BrowserTab) -> (Text, F64) {
   (design.pupils[0].name, F64(design.pupils[0].top))
 }
 
-test "whatever happens, the page says so if a reload would lose a change, and not once it's saved" (
-  starts_full: Bool,
-  events: Events,
-) {
+// Opening a tab costs as much as ten events, so this makes a few long runs. With parameters, it
+// would make 200 short ones.
+test "whatever happens, the page says so if a reload would lose a change, and not once it's saved" {
   set_time_limit(120s)
+  seed = each(0..36)
+  starts_full = seed >= 18
   tab = open_tab("/#make")
   tab.focus("Ada")
   tab.click("Name and dress")
   tab.set_storage_full(starts_full)
-  var is_full = starts_full, has_failed = false
-  for index, event in events {
-    before = (name_tags(tab)[0], top_of(tab, "Ada"))
+  var is_full = starts_full, has_failed = false, shown = shown_ada(tab)
+  for index, event in events_for(seed) {
+    before = copy shown
     match event {
       :raise_ada => tab.press_in(css("#pupil-0"), "up")
       :rename_ada => tab.type("Name", "{index}")
@@ -86,11 +95,11 @@ test "whatever happens, the page says so if a reload would lose a change, and no
       :save_elsewhere => if not is_full { store_text(tab, sample_with_ada_at(1000 + 10 * index)) }
     }
 
-    shown = (name_tags(tab)[0], top_of(tab, "Ada"))
+    shown = shown_ada(tab)
     if shown != before { has_failed = is_full }
-    if shown != saved_ada(tab) { expect tab.is_visible(unsaved) }
-    if not has_failed { expect not tab.is_visible(unsaved) }
-    expect not tab.is_visible("Dismiss")
+    if shown != saved_ada(tab) { expect tab.has_text(css("body"), unsaved) }
+    if not has_failed { expect not tab.has_text(css("body"), unsaved) }
+    expect not tab.has_text(css("body"), "Dismiss")
   }
 }
 
