@@ -1,5 +1,5 @@
 #!/usr/bin/env python3
-"""Each printed sheet takes one page, sideways, on A4 and on Letter."""
+"""The button asks the browser to print, and each sheet takes one page, sideways, on A4 and on Letter."""
 import re
 
 from chromium import open_tab
@@ -31,6 +31,15 @@ def fill_with_wide_letters(tab, label):
     tab.evaluate(f"{field}.select()")
     tab.call("Input.insertText", text="W" * 40)
 
+
+with open_tab() as tab:
+    tab.evaluate("timesAsked = 0; window.print = () => timesAsked++")
+    tab.click("Print")
+    tab.wait_for_text("Print the puzzle")
+    tab.click("Print the puzzle")
+    tab.evaluate("new Promise(done => setTimeout(done, 500))")
+    tab.wait_until("timesAsked > 0")
+    assert tab.evaluate("timesAsked") == 1, "the browser was asked to print more than once"
 
 with open_tab() as tab:
     expect_a_page_for_each_sheet(tab, "the sample's sheets")

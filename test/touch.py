@@ -4,8 +4,8 @@ import contextlib
 import math
 
 from chromium import open_tab
+from workshop import SAMPLE_HEIGHTS, can_undo, heights, middle_of, next_frame
 
-SAMPLE_HEIGHTS = [94, 5, 60, 114, 26, 84, 48, 104, 14, 72, 124, 38]
 CLEO, IVO = "#pupil-2", "#pupil-8"
 
 
@@ -18,18 +18,6 @@ def workshop_on_a_phone():
         tab.wait_for_text("As printed")
         next_frame(tab)
         yield tab
-
-
-def next_frame(tab):
-    tab.evaluate("new Promise(done => requestAnimationFrame(() => requestAnimationFrame(done)))")
-
-
-def middle_of(tab, selector):
-    """Measured from the corner of what's in sight, as a touch is."""
-    return tab.evaluate(
-        "(box => [box.x + box.width / 2 - visualViewport.offsetLeft, box.y + box.height / 2 - visualViewport.offsetTop])"
-        f"(document.querySelector('{selector}').getBoundingClientRect())"
-    )
 
 
 def touch(tab, kind, *points):
@@ -56,14 +44,10 @@ def pinch(tab, first, second):
     touch(tab, "touchEnd")
 
 
-def heights(tab):
-    return tab.evaluate("[...document.querySelectorAll('[id^=pupil-]')].map(it => it.ariaValueNow / 10)")
-
-
 def expect_only_a_zoom(tab, what):
     assert tab.evaluate("visualViewport.scale") > 1.1, f"{what} didn't zoom"
     assert heights(tab) == SAMPLE_HEIGHTS, f"{what} left the heights {heights(tab)}"
-    assert tab.evaluate("document.querySelector('.undo-buttons button').disabled"), f"{what} left a step to undo"
+    assert not can_undo(tab), f"{what} left a step to undo"
     tab.wait_for_text("Finished!")
 
 

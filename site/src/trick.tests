@@ -15,6 +15,17 @@ test "twelve children become thirteen, and go back" {
   }
 }
 
+test "a click on the picture itself swaps the pieces too" {
+  tab = open_tab("/")
+  for (count, words) in [
+    ("13 children", "The same three pieces, with nothing redrawn. So who is new?"),
+    ("12 children", "Someone has gone again. Can you say who?"),
+  ] {
+    tab.click(css(".picture"))
+    expect tab.texts(css(".trick [role='status'] > *")) == [count, words]
+  }
+}
+
 // Each piece's window on the picture, and the height and outline of everyone who is drawn on it.
 fn artwork(tab: BrowserTab) -> List<List<F64>> {
   var found = List<List<F64>>()

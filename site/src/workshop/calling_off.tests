@@ -1,7 +1,9 @@
 // Each way to call off a move, but for a pinch (touch.tests) and a trade (trading.tests).
 import test_tabs { BrowserTab, css, open_tab }
 import ../reading { numbers }
-import ./gestures { Grip, along, centimeter, open_with_a_touch_screen, take_hold, take_hold_at }
+import ./gestures {
+  Grip, Hand, along, centimeter, open_with_a_touch_screen, take_hold, take_hold_at,
+}
 import ./maker { both_tops_of, height_of, id_of, top_of }
 import ./saves { saved_text }
 
@@ -204,4 +206,35 @@ test "leaving the workshop in the middle of a drag puts the pupil back" {
   tab.click("Make your own")
   tab.hover(css("#pupil-1"))
   expect top_of(tab, "Ada") == 660.0
+}
+
+// Cleo starts at 60 cm.
+fn hold_cleo_at_80(tab: BrowserTab) -> Hand {
+  hand = take_hold(tab, "Cleo")
+  hand.move(down: -20.0 * centimeter(tab))
+  expect height_of(tab, "Cleo") == 80
+  hand
+}
+
+test "a drag is called off when the window loses the focus" {
+  tab = open_tab("/#make")
+  hand = hold_cleo_at_80(tab)
+  tab.hide()
+  tab.show()
+  expect height_of(tab, "Cleo") == 60
+  hand.move(down: -40.0 * centimeter(tab))
+  hand.let_go()
+  expect height_of(tab, "Cleo") == 60 and tab.is_disabled("Undo")
+}
+
+test "an arrow key calls off a drag, and takes its own step from where the drag began" {
+  tab = open_tab("/#make")
+  hand = hold_cleo_at_80(tab)
+  tab.press("up")
+  expect height_of(tab, "Cleo") == 61
+  hand.move(down: -40.0 * centimeter(tab))
+  hand.let_go()
+  expect height_of(tab, "Cleo") == 61
+  tab.click("Undo")
+  expect height_of(tab, "Cleo") == 60 and tab.is_disabled("Undo")
 }

@@ -2,7 +2,7 @@
 import test_tabs { BrowserTab, css, open_tab, wait }
 import ./gestures { grips_of_a_pupil, take_hold }
 import ./maker {
-  finished, height_of, heights, id_of, listed_moves, name_tags, nudge, pin, pinned, put,
+  finished, height_of, heights, id_of, listed_moves, name_tags, nudge, picked, pin, pinned, put,
   put_and_pin, sample_heights, top_of, unpin,
 }
 import ./saves { saved_text, saved_with_no_eyes, store_text }
@@ -80,6 +80,15 @@ test "a row leaves a pinned pupil out" {
   tab.reload()
   expect pinned(tab) == ["Kit"]
   expect heights(tab) == [65, 65, 65, 65, 65, 65, 65, 65, 65, 65, 124, 65]
+}
+
+test "a row still gives a pinned pupil the usual widths" {
+  tab = open_tab("/#make")
+  pin(tab, "Ben")
+  expect tab.value("Width of head") == "354"
+  tab.click("Start from a row")
+  expect heights(tab) == [65, 5, 65, 65, 65, 65, 65, 65, 65, 65, 65, 65]
+  expect picked(tab) == "Ben" and tab.value("Width of head") == "330"
 }
 
 // The markup of the other three screens, and the saved picture.

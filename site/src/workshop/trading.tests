@@ -4,6 +4,7 @@ import ./maker {
   color_warning, finished, glasses_warning, hat_warning, heights, listed_moves, name_tags, picked,
   pin, pinned, put, sample_heights, sample_names, unpin, walk_to, warnings,
 }
+import ./saves { saved_text }
 
 with test_tabs
 
@@ -75,6 +76,21 @@ test "a trade is one step, leaves the same place picked, is saved, and can be tr
 
   trade(tab, "Ben", "2. Kit")
   expect is_the_sample(tab) and warnings(tab) == []
+}
+
+test "a trade between twins moves the pick, and leaves nothing to undo" {
+  tab = open_tab("/#make")
+  tab.focus("Ben")
+  tab.click("Name and dress")
+  tab.type("Name", "Kit")
+  tab.type("Pattern", "Buttons")
+  for crayon in ["Hair: ginger", "Trousers: navy", "Shoes: red"] { tab.click(crayon) }
+  tab.reload()
+  before = saved_text(tab)
+
+  trade(tab, css("#pupil-1"), "11. Kit")
+  expect tab.is_visible(css("#pupil-10.selected"))
+  expect saved_text(tab) == before and tab.is_disabled("Undo")
 }
 
 // The colors of the trousers and the sleeves that are drawn in a column.

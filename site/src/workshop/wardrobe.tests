@@ -1,5 +1,5 @@
 import test_tabs { BrowserTab, css, open_tab }
-import ./maker { color_warning, finished, hat_warning, name_tags, warnings }
+import ./maker { color_warning, finished, hat_warning, id_of, name_tags, warnings }
 
 with test_tabs
 
@@ -23,6 +23,14 @@ test "the class's name goes on the slate" {
   tab = dress_cleo()
   tab.type("Class", "The Otters")
   expect tab.has_text(css(".board-printed .piece-base"), "The Otters")
+}
+
+test "a name stops at 10 characters, and the class's at 14" {
+  tab = open_tab("/#make")
+  tab.click("Name and dress")
+  tab.type("Name", "Christopher")
+  tab.type("Class", "The Mighty Otters")
+  expect name_tags(tab)[id_of("Esme")] == "Christophe" and tab.value("Class") == "The Mighty Ott"
 }
 
 test "a new outfit is drawn, and leaves the design finished" {
