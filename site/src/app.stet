@@ -27,11 +27,13 @@ live own_puzzle = Puzzle.of(draft.current)
 live shown_puzzle = @own_puzzle else sample_puzzle
 
 // A handle or a slider that has left the screen never hears the pointer let go.
-task drop_on_leaving {
+task call_off_on_leaving {
   restart on @screen
 
-  dragging.cancel()
-  draft.abandon()
+  dragging.call_off_and_forget_pointer()
+
+  // A slider can also be in the middle of a change with no pointer holding it.
+  draft.discard_trial()
 }
 
 view Page() {

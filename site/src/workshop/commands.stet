@@ -5,12 +5,12 @@ import widgets/shortcuts { Command }
 import ./draft
 import ./dragging
 
-type Action = undo | redo | drop
+type Action = undo | redo | call_off
 
 const commands = [
   Command { id: Action.undo, label: "Undo", keys: "mod+z" },
   Command { id: Action.redo, label: "Redo", keys: "mod+shift+z" },
-  Command { id: Action.drop, label: "Call off the move", keys: "escape" },
+  Command { id: Action.call_off, label: "Call off the move", keys: "escape" },
 ]
 
 var listener = shortcuts.Listener()
@@ -23,10 +23,10 @@ pub fn press(event: KeyEvent) {
 
 fn run(chosen: Action) {
   match chosen {
-    _ if dragging.is_held => dragging.call_off()
+    _ if dragging.is_held => dragging.call_off_and_wait_for_pointer()
     :undo => draft.step_back()
     :redo => draft.step_forward()
-    :drop => {}
+    :call_off => {}
   }
 }
 

@@ -12,7 +12,7 @@ pub const sample_design = solved(class_in_a_row)
 
 var history = History<Design>.new()
 
-// What the design looks like partway through a drag or a slide. It can still be abandoned.
+// What the design looks like partway through a drag or a slide. It's then kept or discarded.
 var trial: Design? = none
 
 // Earlier versions of the page saved here. This one starts from what they left, and never writes
@@ -57,23 +57,23 @@ pub fn try_out(make_change: fn(edit Design)) {
 }
 
 // Keeps what has been tried out, as one step.
-pub fn settle() {
+pub fn keep_trial() {
   changed = @trial.take() else return
   if changed == @saved.value { return }
   @history.record(@saved.value)
   save(changed)
 }
 
+pub fn discard_trial() { @trial = none }
+
 fn save(take design: Design) {
   @saved.set(design)
   @finishing_moves = ""
 }
 
-pub fn abandon() { @trial = none }
-
 pub fn change(make_change: fn(edit Design)) {
   try_out(make_change)
-  settle()
+  keep_trial()
 }
 
 pub fn finish_from_here() {
@@ -93,19 +93,19 @@ pub fn trade_places(other: PupilId) {
 pub fn replace_with_sample() { change(design => design = sample_design) }
 
 pub fn step_back() {
-  abandon()
+  discard_trial()
   var restored = copy @saved.value
   if @history.undo(edit restored) { save(restored) }
 }
 
 pub fn step_forward() {
-  abandon()
+  discard_trial()
   var restored = copy @saved.value
   if @history.redo(edit restored) { save(restored) }
 }
 
 fn forget_steps() {
-  abandon()
+  discard_trial()
   @history.clear()
   @finishing_moves = ""
 }

@@ -14,13 +14,13 @@ test "a whole drag is one step, and a click is none" {
   tab.pointer_down()
   for _ in 0..3 { tab.point_at(css("#pupil-0"), 10.0, 20.0) }
   tab.pointer_up()
-  dropped_at = top_of(tab, "Ada")
-  expect dropped_at > 660.0
+  let_go_at = top_of(tab, "Ada")
+  expect let_go_at > 660.0
 
   tab.click("Undo")
   expect top_of(tab, "Ada") == 660.0 and tab.is_disabled("Undo")
   tab.press("ctrl+shift+z")
-  expect top_of(tab, "Ada") == dropped_at and tab.is_disabled("Redo")
+  expect top_of(tab, "Ada") == let_go_at and tab.is_disabled("Redo")
 }
 
 test "a design outlasts a reload, unless what's saved is impossible" {

@@ -36,9 +36,11 @@ fn pointer_in(handle: Handle, picture: Arrangement, event: PointerEvent) -> F64 
   pixels * F64(picture_width) / board.width
 }
 
+fn is_held_by(pointer: Int) -> Bool { @hold?.pointer == pointer }
+
 // A second pointer takes hold of nothing until the first lets go.
 fn may_take_hold(event: PointerEvent) -> Bool {
-  event.button == 0 and (@hold is none or @hold?.pointer == event.id)
+  event.button == 0 and (@hold is none or is_held_by(event.id))
 }
 
 fn start_move(event: PointerEvent, take move: Move) {
@@ -54,7 +56,7 @@ pub fn focus_in_place(handle: Handle) {
 
 pub fn grab(handle: Handle, picture: Arrangement, event: PointerEvent) {
   if not may_take_hold(event) { return }
-  draft.settle()
+  draft.keep_trial()
   if handle is :pupil(id) { draft.select(id) }
   drag = Drag {
     handle,
@@ -76,12 +78,12 @@ pub fn grab(handle: Handle, picture: Arrangement, event: PointerEvent) {
 // The browser moves a slider itself.
 pub fn grab_slider(id: Str, event: PointerEvent) {
   if not may_take_hold(event) { return }
-  draft.settle()
+  draft.keep_trial()
   start_move(event, :slide(id))
 }
 
 pub fn follow(event: PointerEvent) {
-  if @hold?.pointer != event.id { return }
+  if not is_held_by(event.id) { return }
   if edit @hold is some(hold) and hold.move is :tap(x, y, drag) {
     if (event.client_x - x).hypot(event.client_y - y) > tap_pixels { hold.move = :drag(drag) }
   }
@@ -92,34 +94,47 @@ pub fn follow(event: PointerEvent) {
   draft.try_out(design => held.handle.move_to(edit design, held.first_position + distance))
 }
 
-pub fn release(pointer: Int) {
-  if @hold?.pointer != pointer { return }
+// A move ends in one of three ways, and this is the only one that keeps it.
+fn keep_and_forget_pointer() {
   @hold = none
-  draft.settle()
+  draft.keep_trial()
 }
 
-pub fn interrupt(pointer: Int) {
-  if @hold?.pointer == pointer { cancel() }
+// Puts back the move in hand. The page then acts as if no pointer were down, so this suits one that
+// may never be heard letting go.
+pub fn call_off_and_forget_pointer() {
+  ended = @hold.take() else return
+  if ended.move is :slide(_) { @slides_called_off += 1 }
+  draft.discard_trial()
 }
 
-// Puts back the move in hand, and forgets its pointer.
-pub fn cancel() {
-  held = @hold.take() else return
-  if held.move is :slide(_) { @slides_called_off += 1 }
-  draft.abandon()
+// Puts back the move in hand, but still counts its pointer as down. Until that lets go, it moves
+// nothing, no other pointer takes hold, and Undo and Redo do nothing.
+pub fn call_off_and_wait_for_pointer() {
+  ended = copy @hold else return
+  call_off_and_forget_pointer()
+  @hold = Hold { ..ended, move: :called_off }
+  if ended.move is :slide(id) { Window.focus(id) }
 }
 
-// The same for a key. The pointer is still down, and moves nothing until it has let go.
-pub fn call_off() {
-  held = copy @hold else return
-  cancel()
-  @hold = Hold { ..held, move: :called_off }
-  if held.move is :slide(id) { Window.focus(id) }
+// The window hears these, since a second finger may land anywhere, and a slider may have been
+// replaced while it was held. It hears a press last, so even a hold that has just begun gives way.
+pub fn hear_pointers() {
+  window.on_pointerup(event => if is_held_by(event.pointer_id) { keep_and_forget_pointer() })
+  window.on_pointercancel(event => {
+    if is_held_by(event.pointer_id) { call_off_and_forget_pointer() }
+  })
+
+  // Two fingers are a pinch, so neither drags. The browser doesn't always say when it starts to
+  // zoom.
+  window.on_pointerdown(event => {
+    is_second_finger = event.pointer_type == "touch" and not event.is_primary
+    if is_second_finger and a_finger_holds_a_handle() { call_off_and_wait_for_pointer() }
+  })
 }
 
-// Two fingers are a pinch, so neither drags. The browser doesn't always say when it starts to zoom.
-pub fn give_way_to_a_pinch() {
-  if @hold is some(held) and held.is_finger and held.move is :tap(_, _, _) | :drag(_) { call_off() }
+fn a_finger_holds_a_handle() -> Bool {
+  @hold is some(hold) and hold.is_finger and hold.move is :tap(..) | :drag(_)
 }
 
 pub fn nudge(handle: Handle, event: KeyEvent) {
@@ -130,7 +145,7 @@ pub fn nudge(handle: Handle, event: KeyEvent) {
   }
 
   event.prevent_default()
-  cancel()
+  call_off_and_forget_pointer()
   distance = direction * handle.step() * if event.shift { 5 } else { 1 }
   draft.change(design => handle.move_to(edit design, handle.position(design) + distance))
 }

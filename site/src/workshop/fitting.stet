@@ -84,7 +84,7 @@ view Slider(
       disabled={disabled}
       value={length}
       on.input={on.slide(value)}
-      on.change={if not dragging.is_held { draft.settle() }}
+      on.change={if not dragging.is_held { draft.keep_trial() }}
       on.pointerdown={dragging.grab_slider(id, event)}
     />
     <span class="length">{centimeters(length)}</span>

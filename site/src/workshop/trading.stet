@@ -12,7 +12,7 @@ pub view Trading(design: Design, id: PupilId) {
 
   fn trade() {
     // A pointer holds a place, and would go on to drag whoever came to stand there.
-    dragging.call_off()
+    dragging.call_off_and_wait_for_pointer()
     other = @partner
     @chosen = id
     draft.trade_places(other)

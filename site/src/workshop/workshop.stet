@@ -1,5 +1,4 @@
 // The screen where a maker builds their own puzzle.
-import browser
 import ./board { Board }
 import ./commands { UndoButtons }
 import ./draft
@@ -9,14 +8,18 @@ import ./report { Report }
 
 pub view Workshop() {
   // A button that's let go in another window is never reported.
-  task drop_when_away {
+  task call_off_when_away {
     loop {
       await Window.wait_for(["blur"])
-      dragging.cancel()
+      dragging.call_off_and_forget_pointer()
     }
   }
 
-  <section class="workshop" style.min-height="{dragging.least_height}px" on.mount={hear_pointers()}>
+  <section
+    class="workshop"
+    style.min-height="{dragging.least_height}px"
+    on.mount={dragging.hear_pointers()}
+  >
     <div class="boards mat">
       <UndoButtons class="undo-buttons"/>
       <Board design={draft.current} arrangement={:printed}/>
@@ -28,15 +31,4 @@ pub view Workshop() {
     <Report class="last-if-stacked" design={draft.current}/>
     <Inspector design={draft.current} id={draft.selected}/>
   </section>
-}
-
-// The window hears these, since a second finger may land anywhere, and a slider may have been
-// replaced while it was held. It hears a press last, so even a hold that has just begun gives way.
-fn hear_pointers() {
-  window.on_pointerdown(event => {
-    if event.pointer_type == "touch" and not event.is_primary { dragging.give_way_to_a_pinch() }
-  })
-
-  window.on_pointerup(event => dragging.release(event.pointer_id))
-  window.on_pointercancel(event => dragging.interrupt(event.pointer_id))
 }
