@@ -12,8 +12,10 @@ data Drag { handle: Handle, picture: Arrangement, first_point: F64, first_positi
 // where it came down. The hundredth allows for the browser's rounding of those two points.
 const tap_pixels = 8.01
 
-// A tap has the point of the window where it came down, and the drag that it may turn into.
-type Move = tap(x: F64, y: F64, drag: Drag) | drag(Drag) | slide(slider_id: Text) | called_off
+// The point of the window where a finger or a pen came down, and the drag that it may turn into.
+data Tap { x: F64, y: F64, drag: Drag }
+
+type Move = tap(Tap) | drag(Drag) | slide(slider_id: Text) | called_off
 
 // It lasts from a pointer's press until that pointer lets go.
 data Hold { pointer: Int, is_finger: Bool, move: Move, workshop_height: F64 }
@@ -69,7 +71,7 @@ pub fn grab(handle: Handle, picture: Arrangement, event: PointerEvent) {
     // The browser would move the focus only after a tap, and to whatever was then under it.
     event.prevent_default()
     focus_in_place(handle)
-    start_move(event, :tap(event.client_x, event.client_y, drag))
+    start_move(event, :tap(Tap { x: event.client_x, y: event.client_y, drag }))
   } else {
     start_move(event, :drag(drag))
   }
@@ -83,15 +85,26 @@ pub fn grab_slider(id: Str, event: PointerEvent) {
 }
 
 pub fn follow(event: PointerEvent) {
-  if not is_held_by(event.id) { return }
-  if edit @hold is some(hold) and hold.move is :tap(x, y, drag) {
-    if (event.client_x - x).hypot(event.client_y - y) > tap_pixels { hold.move = :drag(drag) }
+  in_hand = copy @hold else return
+  if in_hand.pointer != event.id { return }
+  match in_hand.move {
+    :tap(tap) if tap.becomes_a_drag(event) => {
+      @hold = Hold { ..in_hand, move: :drag(tap.drag) }
+      tap.drag.follow(event)
+    }
+    :drag(drag) => drag.follow(event)
+    :tap(_) | :slide(_) | :called_off => {}
   }
+}
 
-  some(:drag(held)) = @hold?.move else return
-  point = pointer_in(held.handle, held.picture, event)
-  distance = (point - held.first_point).to_int_clamped(-picture_width, picture_width)
-  draft.try_out(design => held.handle.move_to(edit design, held.first_position + distance))
+fn Tap.becomes_a_drag(self, event: PointerEvent) -> Bool {
+  (event.client_x - @x).hypot(event.client_y - @y) > tap_pixels
+}
+
+fn Drag.follow(self, event: PointerEvent) {
+  point = pointer_in(@handle, @picture, event)
+  distance = (point - @first_point).to_int_clamped(-picture_width, picture_width)
+  draft.try_out(design => @handle.move_to(edit design, @first_position + distance))
 }
 
 // A move ends in one of three ways, and this is the only one that keeps it.
@@ -134,7 +147,7 @@ pub fn hear_pointers() {
 }
 
 fn a_finger_holds_a_handle() -> Bool {
-  @hold is some(hold) and hold.is_finger and hold.move is :tap(..) | :drag(_)
+  @hold is some(hold) and hold.is_finger and hold.move is :tap(_) | :drag(_)
 }
 
 pub fn nudge(handle: Handle, event: KeyEvent) {
