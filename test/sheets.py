@@ -49,7 +49,7 @@ with open_tab() as tab:
     tab.click("Name and dress")
     for pupil in range(12):
         tab.evaluate(f"document.getElementById('pupil-{pupil}').focus()")
-        tab.wait_until(f"document.querySelector('#pupil-{pupil}.selected') != null")
+        tab.wait_until(f"document.querySelector('#pupil-{pupil}.picked') != null")
         fill_with_wide_letters(tab, "Name")
         tab.wait_until(f"document.getElementById('pupil-{pupil}').textContent.startsWith('WWW')")
     fill_with_wide_letters(tab, "Class")

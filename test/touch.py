@@ -81,7 +81,7 @@ with workshop_on_a_phone() as tab:
     touch(tab, "touchStart", (x, 251.7))
     touch(tab, "touchMove", (x, 259.7))
     touch(tab, "touchEnd")
-    tab.wait_until("document.querySelector('#pupil-3.selected') != null")
+    tab.wait_until("document.querySelector('#pupil-3.picked') != null")
     assert heights(tab) == SAMPLE_HEIGHTS, f"a slip of 8 pixels left the heights {heights(tab)}"
 
     x, y = middle_of(tab, CLEO)

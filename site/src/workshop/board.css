@@ -16,7 +16,7 @@ figcaption b { color: var(--pencil) }
 .grip { position: absolute; cursor: ns-resize; touch-action: pinch-zoom }
 .pupil-grip { width: calc(100% / 13); border-radius: 8px }
 .pupil-grip:hover { background: #2563eb1a }
-.pupil-grip.selected { box-shadow: 0 0 0 2px #2563eb }
+.pupil-grip.picked { box-shadow: 0 0 0 2px #2563eb }
 .pupil-grip:focus-visible { outline: 4px solid #2563eb; outline-offset: 0 }
 
 .pupil-grip.pinned { cursor: pointer }
@@ -57,7 +57,7 @@ figcaption b { color: var(--pencil) }
   white-space: nowrap;
 }
 
-.selected .name-tag { background: #2563eb; color: #fff }
+.picked .name-tag { background: #2563eb; color: #fff }
 
 /* It has a line round it and sticks out at the sides, so that even a single height shows. */
 .band {

@@ -1,6 +1,5 @@
 // One arrangement of the draft, with handles laid over it.
 import icons { Icon }
-import page
 import ../art/picture { Pieces }
 import ../head_numbers { HeadNumbers }
 import ../rules/body { pupil_height }
@@ -13,10 +12,10 @@ import ../rules/joins { head_count }
 import ../rules/pins { height_step }
 import ../units { centimeters }
 import ./band { stretches_of }
-import ./draft
 import ./dragging
 import ./findings { findings_in }
 import ./handles { Handle }
+import ./picking
 import ./report { FaultSign }
 
 fn percent_across(x: Int) -> F64 { 100.0 * F64(x) / F64(picture_width) }
@@ -38,7 +37,7 @@ pub view Board(design: Design, arrangement: Arrangement) {
       >
         <Pieces design={design} arrangement={arrangement}/>
       </svg>
-      if arrangement == :printed { <Band design={design} id={draft.selected}/> }
+      if arrangement == :printed { <Band design={design} id={picking.picked}/> }
       <CutLines cuts={design.cuts} arrangement={arrangement}/>
       for id in 0..pupil_count {
         match arrangement {
@@ -65,7 +64,6 @@ view Grip(handle: Handle, picture: Arrangement, children: view(), ...div) {
   </div>
 }
 
-// Pressing any part of a pupil gives the focus to the whole one, which hears the arrow keys.
 view PupilGrip(
   pupil: PupilId,
   picture: Arrangement,
@@ -81,9 +79,9 @@ view PupilGrip(
     handle={:pupil(pupil)}
     picture={picture}
     class="pupil-grip"
-    class.selected={draft.selected == pupil}
+    class.picked={picking.picked == pupil}
     class.pinned={is_pinned}
-    on.mousedown.prevent={dragging.focus_in_place(:pupil(pupil))}
+    on.mousedown={picking.hear_mouse_down(pupil, event)}
     style.left="{percent_across(column * column_width)}%"
     style.top="{percent_down(top)}%"
     style.height="{percent_down(height)}%"
@@ -93,29 +91,18 @@ view PupilGrip(
   </Grip>
 }
 
-fn focus_pupil(id: PupilId) { Window.focus("pupil-{id}") }
-
-// A pupil who kept the focus once another was picked would still get the arrow keys, and be picked
-// again on coming back from another tab.
-task keep_the_focus_with_the_pick {
-  restart on draft.selected
-
-  if page.exists(".pupil-grip:focus") { dragging.focus_in_place(:pupil(draft.selected)) }
-}
-
-// The focus picks a pupil. So Tab stops only at the one who is picked, or it would pick all the
-// others on its way to the tools.
+// Of a pupil's three grips, only this one takes the focus.
 view WholePupil(design: Design, id: PupilId) {
   <PupilGrip
     pupil={id}
     picture={:printed}
-    id="pupil-{id}"
+    id={Handle.pupil(id).element_id()}
     column={column_of(id)}
     top={design.pupils[id].top}
     height={pupil_height}
     is_pinned={design.pupils[id].is_pinned}
     role="slider"
-    tabindex={if draft.selected == id { 0 } else { -1 }}
+    tabindex={picking.tab_index(id)}
     aria-label={design.name_of(id)}
     aria-orientation="vertical"
     aria-readonly={design.pupils[id].is_pinned}
@@ -123,9 +110,9 @@ view WholePupil(design: Design, id: PupilId) {
     aria-valuemax={pupil_height}
     aria-valuenow={design.depth(id)}
     aria-valuetext="{centimeters(design.depth(id))} above the cut"
-    on.focus={draft.select(id)}
-    on.keydown.left.prevent={focus_pupil(max(id - 1, 0))}
-    on.keydown.right.prevent={focus_pupil(min(id + 1, pupil_count - 1))}
+    on.focus={picking.pick(id)}
+    on.keydown.left.prevent={picking.focus_neighbor(id, -1)}
+    on.keydown.right.prevent={picking.focus_neighbor(id, 1)}
   >
     <span class="name-tag">{design.name_of(id)}</span>
   </PupilGrip>

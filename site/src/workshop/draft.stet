@@ -2,10 +2,9 @@
 // undone.
 import storage
 import extra/undo { History }
-import ../rules/design { Design, PupilId }
+import ../rules/design { Design }
 import ../rules/sample { class_in_a_row }
 import ../rules/solver { finished_from_here, solved }
-import ../rules/trade { can_trade, traded }
 import ./moves { moves_in_words }
 
 pub const sample_design = solved(class_in_a_row)
@@ -46,10 +45,6 @@ pub live can_redo = @history.can_redo()
 var finishing_moves = ""
 pub live moves_to_list = if @current == @saved.value { @finishing_moves } else { "" }
 
-pub var selected: PupilId = 4
-
-pub fn select(id: PupilId) { @selected = id }
-
 pub fn try_out(make_change: fn(edit Design)) {
   var changed = @current
   make_change(edit changed)
@@ -80,14 +75,6 @@ pub fn finish_from_here() {
   before = copy @current
   change(design => design = finished_from_here(design))
   @finishing_moves = moves_in_words(before, @current)
-}
-
-// The picked pupil is still picked, in their new place.
-pub fn trade_places(other: PupilId) {
-  one = @selected
-  if not can_trade(@current, one, other) { return }
-  change(design => design = traded(design, one, other))
-  select(other)
 }
 
 pub fn replace_with_sample() { change(design => design = sample_design) }

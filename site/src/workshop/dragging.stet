@@ -4,6 +4,7 @@ import page
 import ../rules/cuts { Arrangement, picture_width }
 import ./draft
 import ./handles { Handle }
+import ./picking
 
 // Moves are measured from where the drag began, so that rounding doesn't build up.
 data Drag { handle: Handle, picture: Arrangement, first_point: F64, first_position: Int }
@@ -50,16 +51,10 @@ fn start_move(event: PointerEvent, take move: Move) {
   @hold = Hold { pointer: event.id, is_finger: event.touch, move, workshop_height: workshop.height }
 }
 
-// Scrolling to a handle would move the picture under the pointer, and so drag it.
-pub fn focus_in_place(handle: Handle) {
-  grip = document.get_element_by_id(handle.element_id()) else panic("every handle is drawn")
-  grip.focus(prevent_scroll: true)
-}
-
 pub fn grab(handle: Handle, picture: Arrangement, event: PointerEvent) {
   if not may_take_hold(event) { return }
   draft.keep_trial()
-  if handle is :pupil(id) { draft.select(id) }
+  picking.hear_grab(handle, event)
   drag = Drag {
     handle,
     picture,
@@ -68,9 +63,6 @@ pub fn grab(handle: Handle, picture: Arrangement, event: PointerEvent) {
   }
 
   if event.touch or event.pen {
-    // The browser would move the focus only after a tap, and to whatever was then under it.
-    event.prevent_default()
-    focus_in_place(handle)
     start_move(event, :tap(Tap { x: event.client_x, y: event.client_y, drag }))
   } else {
     start_move(event, :drag(drag))

@@ -172,9 +172,9 @@ test "however a pupil was picked, they stay picked, and no arrow key or slider m
   tab.scroll_by(css("body"), 0.0, -2000.0)
   tab.tap("Cleo")
   pick_someone_else(tab, way)
-  expect not tab.is_visible(css("#pupil-2.selected"))
+  expect not tab.is_visible(css("#pupil-2.picked"))
   shown = picked(tab)
-  expect tab.texts(css(".selected .name-tag")) == [shown]
+  expect tab.texts(css(".picked .name-tag")) == [shown]
 
   go_to_another_tab_and_back(tab)
   expect picked(tab) == shown

@@ -10,6 +10,7 @@ import ../rules/solver { line_up, solved }
 import ../rules/widths { match_widths }
 import ./draft
 import ./findings { Finding, findings_in }
+import ./picking
 
 pub view Report(design: Design, ...section) {
   (found, clash) = (findings_in(design), first_clash(design))
@@ -65,7 +66,7 @@ view Help(design: Design, has_mismatch: Bool, has_clash: Bool) {
     // This waits for the heights to be right, or it would paint a level row all one color.
     <button
       disabled={not is_finished(design) or colors_match(design)}
-      on.click={draft.change(it => match_colors(edit it, favorite: draft.selected))}
+      on.click={draft.change(it => match_colors(edit it, favorite: picking.picked))}
     >
       "Match the colors"
     </button>
@@ -107,7 +108,7 @@ view WhatNext(design: Design) {
 
 view FindingRow(finding: Finding) {
   <li>
-    <button class="plain" on.click={Window.focus("pupil-{finding.pupil}")}>
+    <button class="plain" on.click={picking.focus_and_scroll_to(finding.pupil)}>
       <FaultSign is_only_width={finding.is_only_width}/>
       <span><b>"{finding.place}. "</b>{finding.advice}</span>
     </button>

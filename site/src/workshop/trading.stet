@@ -1,8 +1,9 @@
 // Has the picked pupil trade places with another.
 import ../rules/design { Design, PupilId, pupil_count }
-import ../rules/trade { can_trade }
+import ../rules/trade { can_trade, traded }
 import ./draft
 import ./dragging
+import ./picking
 
 pub view Trading(design: Design, id: PupilId) {
   var chosen: PupilId = 0
@@ -15,7 +16,7 @@ pub view Trading(design: Design, id: PupilId) {
     dragging.call_off_and_wait_for_pointer()
     other = @partner
     @chosen = id
-    draft.trade_places(other)
+    trade_the_picked_pupil_with(other)
   }
 
   <div class="trading row">
@@ -30,6 +31,14 @@ pub view Trading(design: Design, id: PupilId) {
     <button disabled={not can_trade(design, id, @partner)} on.click={trade()}>"Trade"</button>
     <p role="status">{pins_in_the_way(design, id, @partner)}</p>
   </div>
+}
+
+// They're still picked afterward, in their new place.
+fn trade_the_picked_pupil_with(other: PupilId) {
+  one = picking.picked
+  if not can_trade(draft.current, one, other) { return }
+  draft.change(design => design = traded(design, one, other))
+  picking.pick(other)
 }
 
 fn pins_in_the_way(design: Design, one: PupilId, other: PupilId) -> Text {

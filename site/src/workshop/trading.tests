@@ -89,7 +89,7 @@ test "a trade between twins moves the pick, and leaves nothing to undo" {
   before = saved_text(tab)
 
   trade(tab, css("#pupil-1"), "11. Kit")
-  expect tab.is_visible(css("#pupil-10.selected"))
+  expect tab.is_visible(css("#pupil-10.picked"))
   expect saved_text(tab) == before and tab.is_disabled("Undo")
 }
 

@@ -4,6 +4,7 @@ import ./commands { UndoButtons }
 import ./draft
 import ./dragging
 import ./inspector { Inspector }
+import ./picking
 import ./report { Report }
 
 pub view Workshop() {
@@ -29,6 +30,6 @@ pub view Workshop() {
       </p>
     </div>
     <Report class="last-if-stacked" design={draft.current}/>
-    <Inspector design={draft.current} id={draft.selected}/>
+    <Inspector design={draft.current} id={picking.picked}/>
   </section>
 }
