@@ -3,18 +3,21 @@ import ../rules/body { Build, Depth, Part }
 import ../rules/look { Look, Pattern }
 import ./crayons { chalk, color_of, ink }
 import ./head { Head }
-import ./outline { band, outline }
+import ./outline { outline, strip }
 
 pub view Child(build: Build, look: Look) {
   <g stroke={ink} stroke-width="9" stroke-linejoin="round" stroke-linecap="round">
     for side in [1, -1] {
       <g transform="scale({side} 1)">
         <polygon data-part="legs" points={outline(build, :legs)} fill={color_of(look, :trousers)}/>
-        <polygon points={band(build, :legs, 1200, Part.legs.bottom)} fill={color_of(look, :shoes)}/>
+        <polygon
+          points={strip(build, :legs, 1200, Part.legs.bottom)}
+          fill={color_of(look, :shoes)}
+        />
         <path d="M46 1226h32m-32 18h32" stroke-width="6"/>
-        <polygon points={band(build, :legs, 1274, Part.legs.bottom)} fill={chalk}/>
+        <polygon points={strip(build, :legs, 1274, Part.legs.bottom)} fill={chalk}/>
         <polygon data-part="arms" points={outline(build, :arms)} fill={color_of(look, :sweater)}/>
-        <polygon points={band(build, :arms, 770, Part.arms.bottom)} fill={color_of(look, :skin)}/>
+        <polygon points={strip(build, :arms, 770, Part.arms.bottom)} fill={color_of(look, :skin)}/>
       </g>
     }
     <polygon points={outline(build, :body)} fill={color_of(look, :sweater)} stroke="none"/>

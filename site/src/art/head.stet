@@ -2,7 +2,7 @@
 import ../rules/body { Build }
 import ../rules/look { Face, Look }
 import ./crayons { chalk, color_of, ink }
-import ./outline { band, outline }
+import ./outline { outline, strip }
 
 pub view Head(build: Build, look: Look) {
   skin = color_of(look, :skin)
@@ -47,7 +47,7 @@ view Hair(build: Build, look: Look) {
   color: Literal = if look.hairdo == :bobble_hat { "#d8402f" } else { color_of(look, :hair) }
 
   <g fill={color} stroke="none">
-    <polygon points={band(build, :head, 0, 146)}/>
+    <polygon points={strip(build, :head, 0, 146)}/>
 
     // Each hairline is drawn 200 wide, and stretched to fit the head.
     <g transform="translate(0 -20) scale({F64(build.width(:head)) / 200.0} 1)">

@@ -2,10 +2,10 @@
 import ../rules/body { Build, Depth, Part, Span, usual_build }
 
 // The corners of a polygon round a whole part.
-pub fn outline(build: Build, part: Part) -> Text { band(build, part, part.top, part.bottom) }
+pub fn outline(build: Build, part: Part) -> Text { strip(build, part, part.top, part.bottom) }
 
 // The same for the stretch of a part between two depths, such as a hand or a shoe.
-pub fn band(build: Build, part: Part, from: Depth, to: Depth) -> Text {
+pub fn strip(build: Build, part: Part, from: Depth, to: Depth) -> Text {
   depths = corner_depths(part, from, to)
   right = depths.map(depth => corner(build.span_at(part, depth).right, depth))
   left = depths.map(depth => corner(build.span_at(part, depth).left, depth))

@@ -1,11 +1,11 @@
 import ./design { pupil_in }
 import ./random_designs { finished_design }
 import ./sample { class_in_a_row }
-import ./solver { place_pupil }
+import ./solver { move_to_usual_height }
 
 test "a color is handed down the chain for as long as the cut stays in its patch" {
   var design = class_in_a_row
-  for id in 0..12 { place_pupil(edit design, id) }
+  for id in 0..12 { move_to_usual_height(edit design, id) }
   design.pupils[2].look.set_crayon(:sweater, 0)
   design.pupils[0].look.set_crayon(:trousers, 3)
   expect not colors_match(design)

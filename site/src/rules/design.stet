@@ -14,6 +14,9 @@ pub const empty_column = 6
 pub const highest_top = 150
 pub const lowest_top = 1650
 
+// Pupils and the long cut move by whole centimeters, and finishing tries only those heights.
+pub const height_step = 10
+
 // Pupils are numbered from left to right, as printed.
 pub type PupilId = Int where 0 <= it < pupil_count
 pub type Top = Int where highest_top <= it <= lowest_top

@@ -2,16 +2,14 @@
 import ./body { Depth, Part, pupil_height }
 import ./cuts { Column }
 import ./design {
-  Design, PupilId, chain, column_of, empty_column, keeps_the_pins, pupil_count, pupil_in,
+  Design, PupilId, chain, column_of, empty_column, height_step, keeps_the_pins, pupil_count,
+  pupil_in,
 }
 import ./joins { can_join, join_at, only_widths_are_left }
 import ./puzzle { is_finished }
 import ./search { Choices, Place, Steps, can_work, depths_that_work, upper_at, works }
 
 part proofs/pins
-
-// Heights are searched in whole centimeters.
-pub const height_step = 10
 
 // The other design is finished and keeps the pins and the cuts, and whoever isn't pinned has a
 // whole number of centimeters above the cut.
@@ -48,13 +46,13 @@ pub type Clash = alone(PupilId) | pair(PupilId, PupilId)
 pub fn first_clash(design: Design) -> Clash? {
   claim (result is none) == can_finish(design)
   claim if result is some(:alone(id)) {
-    pins_clash(design, id, id) and every other in 0..id { not pins_clash(design, other, other) }
+    pin_fails_alone(design, id) and every other in 0..id { not pin_fails_alone(design, other) }
   }
 
   claim if result is some(:pair(earlier, later)) {
     earlier < later and pins_clash(design, earlier, later) and every first: PupilId {
-      every second in first..pupil_count {
-        comes_sooner = first == second or first < earlier or (first == earlier and second < later)
+      not pin_fails_alone(design, first) and every second in first + 1..pupil_count {
+        comes_sooner = first < earlier or (first == earlier and second < later)
         not (comes_sooner and pins_clash(design, first, second))
       }
     }
@@ -62,7 +60,7 @@ pub fn first_clash(design: Design) -> Clash? {
 
   if can_finish(design) { return none }
   for id in 0..pupil_count {
-    if pins_clash(design, id, id) { return :alone(id) }
+    if pin_fails_alone(design, id) { return :alone(id) }
   }
 
   for earlier in 0..pupil_count {
@@ -76,6 +74,10 @@ pub fn first_clash(design: Design) -> Clash? {
   panic("a length of the chain has no more than two pins")
 }
 
+// This pupil is pinned, and no finished design would keep that pin even if it were the only one.
+fn pin_fails_alone(design: Design, id: PupilId) -> Bool { pins_clash(design, id, id) }
+
+// Both are pinned, and no finished design would keep those pins even if there were no others.
 fn pins_clash(design: Design, first: PupilId, second: PupilId) -> Bool {
   design.pupils[first].is_pinned
     and design.pupils[second].is_pinned

@@ -7,7 +7,7 @@ import ./design { Design, chain, pupil_count }
 import ./joins { join_at }
 import ./look { Face, Hairdo, Pattern, Surface, crayon_count }
 import ./sample { class_in_a_row }
-import ./solver { place_pupil }
+import ./solver { move_to_usual_height }
 import ./widths { match_widths }
 
 // Any cuts, looks and widths, and heights that may be at any millimeter that works.
@@ -25,7 +25,7 @@ pub fn finished_design(seed: u32) -> Design {
     }
   }
 
-  for id in 0..pupil_count { place_pupil(edit design, id) }
+  for id in 0..pupil_count { move_to_usual_height(edit design, id) }
   for _ in 0..400 {
     id = dice.below(pupil_count)
     top = design.pupils[id].top

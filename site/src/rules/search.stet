@@ -6,7 +6,7 @@ import ./joins { can_join }
 
 part proofs/search
 
-// A place in the chain, which has one pupil.
+// A place in the chain, which has one pupil. Where they stand in the picture is their PupilId.
 pub type Place = Int where 0 <= it < pupil_count
 
 // The depths at which each place may be cut.

@@ -15,19 +15,21 @@ import ./widths { match_widths }
 
 part proofs/solver
 
-// The usual heights: how deep to cut each pupil along the chain. The third cut goes through the
-// eyes and the fourth through the smile, so that all thirteen children get some of each.
-const staircase: Steps = [50, 140, 260, 380, 480, 600, 720, 840, 940, 1040, 1140, 1240]
+// How deep solving cuts each pupil along the chain, if there are no pins. The third cut goes
+// through the eyes and the fourth through the smile, so that all thirteen children get some of
+// each.
+const usual_heights: Steps = [50, 140, 260, 380, 480, 600, 720, 840, 940, 1040, 1140, 1240]
 
-// Moves a pupil to their usual height.
-pub fn place_pupil(edit design: Design, id: PupilId) {
-  claim design.cuts == old design.cuts and (design.pupils[id].is_pinned or is_placed(design, id))
+// A pinned pupil stays where they are.
+pub fn move_to_usual_height(edit design: Design, id: PupilId) {
+  claim design.cuts == old design.cuts
+    and (design.pupils[id].is_pinned or is_at_usual_height(design, id))
   claim is_the_same_class(old design, design) and keeps_the_pins(old design, design)
   claim every other: PupilId {
     other == id or design.pupils[other] == (old design).pupils[other]
   }
 
-  design.move_pupil(id, design.cuts.level - staircase[place_of(design, id)])
+  design.move_pupil(id, design.cuts.level - usual_heights[place_of(design, id)])
 }
 
 // The opposite of solving. Everyone has their usual widths, and whoever isn't pinned stands level,
@@ -98,7 +100,7 @@ fn stand_on(edit design: Design, steps: Steps) {
 fn goal_in(design: Design) -> Goal {
   claim starts_from(result, design)
 
-  var goal = Goal { starts: [0; 12], usual: staircase, printed_order: [0; 12] }
+  var goal = Goal { starts: [0; 12], usual: usual_heights, printed_order: [0; 12] }
   for place, id in chain(design.cuts) {
     goal.starts[place] = design.cuts.level - design.pupils[id].top
     goal.printed_order[id] = place
@@ -107,7 +109,8 @@ fn goal_in(design: Design) -> Goal {
   goal
 }
 
-// The same, but with the moves measured from the usual heights.
+// The finished design that keeps the pins and the cuts, and costs least to get to from the usual
+// heights. If the pins can't work, nothing changes.
 pub fn solved(take design: Design) -> Design {
   claim if can_finish(old design) {
     is_a_way_to_finish(old design, result)
@@ -118,7 +121,7 @@ pub fn solved(take design: Design) -> Design {
   claim is_the_same_class(old design, result)
 
   if not can_finish(design) { return design }
-  for id in 0..pupil_count { place_pupil(edit design, id) }
+  for id in 0..pupil_count { move_to_usual_height(edit design, id) }
 
   finished_from_here(design)
 }
@@ -142,9 +145,9 @@ spec fn is_the_same_class(before: Design, after: Design) -> Bool {
   }
 }
 
-spec fn is_placed(design: Design, id: PupilId) -> Bool {
+spec fn is_at_usual_height(design: Design, id: PupilId) -> Bool {
   every place in 0..pupil_count {
-    if chain(design.cuts)[place] == id { design.depth(id) == staircase[place] }
+    if chain(design.cuts)[place] == id { design.depth(id) == usual_heights[place] }
   }
 }
 
@@ -153,5 +156,5 @@ pub proof fn the_usual_heights_work(design: Design) {
   require every pupil in design.pupils { not pupil.is_pinned }
   claim can_finish(design)
 
-  prove suits(design, staircase)
+  prove suits(design, usual_heights)
 }

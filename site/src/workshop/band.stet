@@ -1,7 +1,7 @@
 // Puts a pupil's band into stretches, and into words.
 import ../rules/body { Depth }
-import ../rules/design { Design, PupilId }
-import ../rules/pins { band, height_step }
+import ../rules/design { Design, PupilId, height_step }
+import ../rules/pins { band }
 
 // A run of heights with none left out.
 pub data Stretch { key least: Depth, greatest: Depth }

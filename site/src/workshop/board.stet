@@ -7,9 +7,8 @@ import ../rules/cuts {
   Arrangement, Column, Cuts, column_count, column_width, highest_level, lowest_level,
   picture_height, picture_width,
 }
-import ../rules/design { Design, PupilId, column_of, pupil_count }
+import ../rules/design { Design, PupilId, column_of, height_step, pupil_count }
 import ../rules/joins { head_count }
-import ../rules/pins { height_step }
 import ../units { centimeters }
 import ./band { stretches_of }
 import ./dragging

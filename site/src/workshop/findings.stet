@@ -4,12 +4,12 @@ import ../rules/design { Design, PupilId, chain, column_of, empty_column, pupil_
 import ../rules/joins { Fault, Join, join_at }
 import ../units { centimeters }
 
-// `pupil` is the one to try moving first.
+// `pupil` is the one to try moving first, and `caption` names the join, as in "Ben on Ivo".
 pub data Finding {
   key column: Column,
   pupil: PupilId,
   is_only_width: Bool,
-  place: Text,
+  caption: Text,
   advice: Text,
 }
 
@@ -42,7 +42,7 @@ pub fn finding_at(design: Design, column: Column) -> Finding? {
     column,
     pupil: first_choice else panic("one of a join's pupils can always be moved"),
     is_only_width: fault is :mismatch(..),
-    place: "{name_of(design, upper) else "Nobody"} on {name_of(design, lower) else "the box"}",
+    caption: "{name_of(design, upper) else "Nobody"} on {name_of(design, lower) else "the box"}",
     advice: "{complaint(fault)} {remedy.words(design)}".trim(),
   }
 }

@@ -4,7 +4,7 @@ import ../art/picture { middle_of }
 import ../art/slices { JoinedChild }
 import ../rules/body { Part }
 import ../rules/cuts { column_width }
-import ../rules/design { Design, PupilId, column_of }
+import ../rules/design { Design, PupilId, column_of, height_step }
 import ../rules/joins { Half, Join, join_at }
 import ../rules/pins { can_finish }
 import ../rules/solver { use_suggested_height }
@@ -24,7 +24,7 @@ pub view Fitting(design: Design, id: PupilId) {
       length={design.depth(id)}
       least={design.least_depth()}
       most={design.greatest_depth()}
-      step={10}
+      step={height_step}
       disabled={is_pinned}
       on.slide={draft.try_out(it => it.move_pupil(id, level - value))}
     />

@@ -1,6 +1,6 @@
 // The things in a picture that can be dragged, or moved with the arrow keys.
 import ../rules/cuts { column_count, column_width, highest_level, lowest_level }
-import ../rules/design { Design, PupilId, keeps_the_pins }
+import ../rules/design { Design, PupilId, height_step, keeps_the_pins }
 
 pub type Handle = pupil(PupilId) | long_cut | short_cut
 
@@ -15,10 +15,9 @@ pub fn Handle.element_id(self) -> HtmlName {
 
 pub fn Handle.moves_sideways(self) -> Bool { self == :short_cut }
 
-// Heights go by centimeters. The short cut goes by columns, so that it always passes between
-// pupils.
+// The short cut goes by columns, so that it always passes between pupils.
 pub fn Handle.step(self) -> Int {
-  if @moves_sideways() { column_width } else { 10 }
+  if @moves_sideways() { column_width } else { height_step }
 }
 
 // How far down the picture it is, or for the short cut, how far across.

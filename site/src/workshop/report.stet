@@ -110,7 +110,7 @@ view FindingRow(finding: Finding) {
   <li>
     <button class="plain" on.click={picking.focus_and_scroll_to(finding.pupil)}>
       <FaultSign is_only_width={finding.is_only_width}/>
-      <span><b>"{finding.place}. "</b>{finding.advice}</span>
+      <span><b>"{finding.caption}. "</b>{finding.advice}</span>
     </button>
   </li>
 }
