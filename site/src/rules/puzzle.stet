@@ -95,18 +95,6 @@ pub proof fn neat_part_has_no_fault(design: Design, column: Column, part: Part) 
   claim join_at(design, :swapped, column).part_fault(part) is none
 }
 
-// A centimeter of eyes and of mouth is always enough, if the slivers and the cut parts are right.
-pub proof fn a_face_is_enough(design: Design) {
-  require every column: Column {
-    join = join_at(design, :swapped, column)
-    has_face(design, :swapped, column)
-      and 30 <= join.sliver() <= 180
-      and every part: Part { join.part_fault(part) is none }
-  }
-
-  claim is_finished(design)
-}
-
 // The long cut passes at least 3 cm below the top of every head, and the picture's edge at least
 // 15 cm above it, so both miss a topknot. The cut misses what the pupils stand on, too.
 pub proof fn scissors_miss_every_topknot(puzzle: Puzzle, id: PupilId) {
