@@ -8,6 +8,8 @@ import ./paper {
   lower_side_is_neat, meet, shows_one_child, upper_side_is_neat,
 }
 
+part proofs/puzzle
+
 // Only the swapped picture has to be looked at, since the printed one is drawn in one go.
 pub fn is_finished(design: Design) -> Bool {
   columns.all(column => join_at(design, :swapped, column).fault() is none)
@@ -111,49 +113,4 @@ pub proof fn scissors_miss_every_topknot(puzzle: Puzzle, id: PupilId) {
 pub proof fn short_cut_misses_everyone(build: Build, part: Part, depth: Depth) {
   spec span = build.span_at(part, depth)
   claim -column_width < span.left and span.right < column_width
-}
-
-proof fn finished_has_face(design: Design, column: Column) {
-  require is_finished(design)
-  claim has_face(design, :swapped, column)
-
-  prove columns[column] == column
-}
-
-proof fn finished_is_neat(design: Design, arrangement: Arrangement, id: PupilId, part: Part) {
-  require is_finished(design)
-  claim is_neat(design, arrangement, id, part)
-
-  // As printed, each half meets its own other half.
-  if arrangement == :printed { return }
-
-  home = column_of(id)
-  landing = design.cuts.column_under(home, :swapped)
-  joins_fit(design, home, part)
-  joins_fit(design, landing, part)
-  if pupil_in(design.cuts.column_over(home, :swapped)) is some(upper) {
-    partners_meet(design, part, upper, id)
-  }
-
-  if pupil_in(landing) is some(lower) { partners_meet(design, part, id, lower) }
-}
-
-proof fn joins_fit(design: Design, column: Column, part: Part) {
-  require is_finished(design)
-  claim join_at(design, :swapped, column).part_fault(part) is none
-
-  prove columns[column] == column
-}
-
-// Equal widths are enough to line up the edges, since ears hang on the head and arms on the body.
-proof fn partners_meet(design: Design, part: Part, upper: PupilId, lower: PupilId) {
-  require is_finished(design)
-  require design.cuts.column_over(column_of(lower), :swapped) == column_of(upper)
-  claim if is_cut(design, upper, part) and is_cut(design, lower, part) {
-    meet(design, :swapped, part, upper, lower)
-  }
-
-  joins_fit(design, column_of(lower), part)
-  joins_fit(design, column_of(lower), :head)
-  joins_fit(design, column_of(lower), :body)
 }
