@@ -105,8 +105,7 @@ fn keep_and_forget_pointer() {
   draft.keep_trial()
 }
 
-// Puts back the move in hand. The page then acts as if no pointer were down, so this suits one that
-// may never be heard letting go.
+// Puts back the move in hand. The page then acts as if no pointer were down, even if one still is.
 pub fn call_off_and_forget_pointer() {
   ended = @hold.take() else return
   if ended.move is :slide(_) { @slides_called_off += 1 }
