@@ -1,7 +1,35 @@
 import test_tabs { css, open_tab }
 import ./workshop/gestures { open_with_a_touch_screen }
+import ./workshop/maker { color_warning, finished, height_of, listed_moves, warnings }
 
 with test_tabs
+
+test "the example in README.md runs as shown" {
+  tab = open_tab("/")
+  tab.click("Make your own")
+  expect tab.is_visible(finished)
+
+  tab.click("Ada")
+  for _ in 0..4 { tab.press("shift+up") }
+  expect height_of(tab, "Ada") == 114 and tab.is_visible("Not finished: 11 of 13 joins fit.")
+  expect tab.count(css(".fault-ring")) == 2
+
+  tab.click("Pin this height")
+  tab.click("Finish from here")
+  expect tab.is_visible(finished) and warnings(tab) == [color_warning]
+  expect listed_moves(tab) == [
+    "Raised Cleo 2 cm. Raised Dev 6 cm. Raised Finn 12 cm. Raised Hana 13 cm. Raised Juno 8 cm.",
+  ]
+
+  tab.click("Match the colors")
+  expect tab.is_visible(finished) and warnings(tab) == []
+
+  tab.click("Name and dress")
+  tab.type("Name", "Maya")
+  tab.click("print it")
+  expect tab.is_enabled("Print the puzzle") and tab.count(css(".paper-sheet")) == 2
+  expect tab.texts(css(".paper-sheet .who")).has("Maya")
+}
 
 test "the trick leads on to the other screens, and Back returns" {
   tab = open_tab("/#nonsense")
